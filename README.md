@@ -1,0 +1,3 @@
+# Bidding for the Roc
+
+A terminal auction game. SPEC.md describes it.
