@@ -1,0 +1,31 @@
+import ./samples { family }
+
+test "kin are worth more together, and strangers and loners aren't" {
+  a = family('A', 4, 10, "Baobab")
+  b = family('B', 3, 20, "Baobab")
+  c = family('C', 3, 30, "Baobab")
+  stranger = family('D', 3, 40, "Marula")
+  expect worth([a], :you) == 10
+  expect worth([a, b], :you) == 45
+  expect worth([a, b, c], :you) == 120
+  expect worth([a, b, stranger], :you) == 85
+  expect worth([family('E', 5, 10), family('F', 5, 20)], :you) == 30
+}
+
+test "each keeper has their own worth for a family" {
+  group = [Family { ..family('A', 3), worths: [2, 4, 6, 8] }]
+  expect Keeper.all.map(keeper => worth(group, keeper)) == [2, 4, 6, 8]
+}
+
+test "a group weighs as much as all of its elephants" {
+  bull = Family { ..family('B', 1), elephants: [Elephant { name: "Babar", tonnes: 5 }] }
+  expect tonnes([family('A', 3), bull]) == 8
+  expect head_count([family('A', 3), bull]) == 4
+}
+
+test "the liftable groups are all those up to the limit" {
+  waiting = [family('A', 4), family('B', 3), family('C', 8), family('D', 3)]
+  expect liftable_groups(waiting, 7).map(letters) == ["A", "B", "AB", "D", "AD", "BD"]
+  expect liftable_groups(waiting, 18).size == 15
+  expect liftable_groups(waiting, 2).is_empty()
+}
