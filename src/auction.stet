@@ -1,4 +1,4 @@
-// Chooses the bids that the roc accepts.
+// Chooses the bids that the roc accepts, and works out what each bid needed to win.
 part proofs/auction
 
 import ./families { Family }
@@ -34,9 +34,12 @@ pub spec fn can_fly(load: [Bid], bids: [Bid], limit: Int) -> Bool {
     and load.sum(bid => weight(bid)) <= limit
 }
 
+// Any list of bids at all, however long.
+pub spec data Load { bids: List<Bid> }
+
 pub spec fn is_best(load: [Bid], bids: [Bid], limit: Int) -> Bool {
-  can_fly(load, bids, limit) and every other: List<Bid> {
-    if can_fly(other, bids, limit) { money(other) <= money(load) }
+  can_fly(load, bids, limit) and every other: Load {
+    if can_fly(other.bids, bids, limit) { money(other.bids) <= money(load) }
   }
 }
 
@@ -89,4 +92,49 @@ pub fn best_load(bids: [Bid], limit: Size) -> List<Bid> {
   is_worse = (takings(with_first), head_count(with_first))
     < (takings(without_first), head_count(without_first))
   if is_worse { without_first } else { with_first }
+}
+
+pub fn Bid.is_same_request(self, other: Bid) -> Bool {
+  @keeper == other.keeper and @group == other.group
+}
+
+spec fn with_offer(bids: [Bid], offer: Bid) -> [Bid] {
+  bids.map(bid => if bid.keeper == offer.keeper and bid.group == offer.group { offer } else { bid })
+}
+
+// The same bids in the same order, but with another price on this keeper's bid for this group.
+fn repriced(bids: [Bid], offer: Bid) -> List<Bid> {
+  claim result == with_offer(bids, offer)
+
+  bids.map(bid => if bid.is_same_request(offer) { offer } else { bid })
+}
+
+// Runs the auction again, with this one bid at another price.
+pub fn would_win(bid: Bid, price: Price, bids: [Bid], limit: Size) -> Bool {
+  offer = Bid { ..bid, price }
+  best_load(repriced(bids, offer), limit).has(offer)
+}
+
+// The least that this bid could have offered and won, had every other bid stayed as it was.
+pub fn least_winning_price(bid: Bid, bids: [Bid], limit: Size) -> Price {
+  require bids.has(bid), bid.tonnes() <= limit
+  claim every price: Price {
+    if would_win(bid, price, bids, limit) returns wins { wins == (price >= result) }
+  }
+
+  competing = bids.filter(other => not other.is_same_request(bid))
+  others = companions(bid, bids)
+  without_bid = best_load(competing, limit)
+  beside_bid = best_load(others, limit - bid.tonnes())
+  tying_price = takings(without_bid) - takings(beside_bid)
+  prove every price: Price {
+    if would_win(bid, price, bids, limit) returns wins {
+      price == tying_price or wins == (price > tying_price)
+    }
+  } by {
+    any_price_but_the_tie(bid, price, bids, limit, competing, others, without_bid, beside_bid)
+  }
+
+  if tying_price < 1 { return 1 }
+  if would_win(bid, tying_price, bids, limit) { tying_price } else { tying_price + 1 }
 }

@@ -71,3 +71,41 @@ test "matches trying every subset" (offers: List<Offer>, limit: Limit) {
   bids = bids_of(offers)
   expect best_load(bids, limit) == slow_best_load(bids, limit)
 }
+
+test "a bid needs only what its companions don't make up" {
+  large = bid(:zubaida, [family('A', 5), family('B', 5)], 50)
+  mine = bid(:you, [family('A', 5)], 10)
+  small = bid(:hasan, [family('C', 4)], 25)
+  bids = [large, mine, small]
+  expect least_winning_price(mine, bids, 10) == 26  // At 25 it ties, with fewer elephants.
+  expect least_winning_price(small, bids, 10) == 41
+  expect least_winning_price(large, bids, 10) == 35
+}
+
+test "a bid has to beat its keeper's own alternatives too" {
+  bids = [bid(:you, [family('A', 2)], 30), bid(:you, [family('B', 2)], 6)]
+  expect least_winning_price(bids[1], bids, 10) == 31
+}
+
+test "a bid that's in nobody's way needs one coin" {
+  bids = [bid(:you, [family('A', 2)], 30), bid(:hasan, [family('B', 2)], 6)]
+  expect least_winning_price(bids[0], bids, 10) == 1
+}
+
+test "the needed price wins, and a coin less loses" (offers: List<Offer>, limit: Limit) {
+  var bids = List<Bid>()
+  for entry in bids_of(offers) {
+    // As in the game, a keeper has one price for a group.
+    if not bids.any(other => other.is_same_request(entry)) { bids.push(entry) }
+  }
+
+  for at, entry in bids {
+    if entry.tonnes() > limit { continue }
+    needed = least_winning_price(entry, bids, limit)
+    for price in max(needed - 1, 1)..=needed {
+      var changed = copy bids
+      changed[at].price = price
+      expect slow_best_load(changed, limit).has(changed[at]) == (price == needed)
+    }
+  }
+}

@@ -26,6 +26,14 @@ proof fn put_in(bid: Bid, load: [Bid], others: [Bid], bids: [Bid], limit: Int) {
   claim money([bid] + load) == bid.price + money(load)
 }
 
+proof fn pays_no_more(load: [Bid], best: [Bid], bids: [Bid], limit: Int) {
+  require can_fly(load, bids, limit), is_best(best, bids, limit)
+  claim money(load) <= money(best)
+
+  spec other = Load { bids: load }
+  prove can_fly(other.bids, bids, limit)
+}
+
 proof fn skips_first(load: [Bid], bids: [Bid], limit: Int) {
   require bids.size > 0, can_fly(load, bids, limit), not load.has(bids[0])
   claim can_fly(load, bids[1..], limit)
@@ -35,13 +43,13 @@ proof fn too_heavy_to_matter(bids: [Bid], limit: Int, without_first: [Bid]) {
   require bids.size > 0, weight(bids[0]) > limit, is_best(without_first, bids[1..], limit)
   claim is_best(without_first, bids, limit)
 
-  prove every load: List<Bid> {
-    if can_fly(load, bids, limit) { money(load) <= money(without_first) }
+  prove every load: Load {
+    if can_fly(load.bids, bids, limit) { money(load.bids) <= money(without_first) }
   } by {
-    if load.find(bids[0]) is some(at) {
-      take_out(load, at, bids, limit, bids)
+    if load.bids.find(bids[0]) is some(at) {
+      take_out(load.bids, at, bids, limit, bids)
     } else {
-      skips_first(load, bids, limit)
+      skips_first(load.bids, bids, limit)
     }
   }
 }
@@ -66,13 +74,82 @@ proof fn one_of_two_is_best(
   put_in(bids[0], beside_first, others, bids, limit)
   prove can_fly(without_first, bids, limit)
   prove has_companions(others, bids[0], bids)
-  prove every load: List<Bid> {
-    if can_fly(load, bids, limit) { money(load) <= max(money(with_first), money(without_first)) }
-  } by {
-    if load.find(bids[0]) is some(at) {
-      take_out(load, at, bids, limit, others)
-    } else {
-      skips_first(load, bids, limit)
+  prove every load: Load {
+    if can_fly(load.bids, bids, limit) {
+      money(load.bids) <= max(money(with_first), money(without_first))
     }
+  } by {
+    if load.bids.find(bids[0]) is some(at) {
+      take_out(load.bids, at, bids, limit, others)
+      pays_no_more(load.bids.without(at), beside_first, others, limit - weight(bids[0]))
+    } else {
+      skips_first(load.bids, bids, limit)
+    }
+  }
+}
+
+// A bid wins if it pays more than the others lose by making room for it, and loses if it pays less.
+proof fn wins_above_the_tie(
+  offer: Bid,
+  bids: [Bid],
+  limit: Int,
+  competing: [Bid],
+  others: [Bid],
+  without_offer: [Bid],
+  beside_offer: [Bid],
+  winners: [Bid],
+) {
+  require bids.has(offer), has_companions(others, offer, bids)
+  require every other in bids { other == offer or competing.has(other) }
+  require every other in competing { bids.has(other) }
+  require every other in others { bids.has(other) and can_both_win(offer, other) }
+  require is_best(without_offer, competing, limit)
+  require is_best(beside_offer, others, limit - weight(offer))
+  require is_best(winners, bids, limit)
+  claim if offer.price > money(without_offer) - money(beside_offer) { winners.has(offer) }
+  claim if offer.price < money(without_offer) - money(beside_offer) { not winners.has(offer) }
+
+  if winners.find(offer) is some(at) {
+    take_out(winners, at, bids, limit, others)
+    pays_no_more(winners.without(at), beside_offer, others, limit - weight(offer))
+    pays_no_more(without_offer, winners, bids, limit)
+  } else {
+    put_in(offer, beside_offer, others, bids, limit)
+    pays_no_more([offer] + beside_offer, winners, bids, limit)
+    pays_no_more(winners, without_offer, competing, limit)
+  }
+}
+
+proof fn any_price_but_the_tie(
+  bid: Bid,
+  price: Price,
+  bids: [Bid],
+  limit: Int,
+  competing: [Bid],
+  others: [Bid],
+  without_bid: [Bid],
+  beside_bid: [Bid],
+) {
+  require bids.has(bid), has_companions(others, bid, bids)
+  require competing == bids.filter(other => not other.is_same_request(bid))
+  require every other in others { bids.has(other) and can_both_win(bid, other) }
+  require is_best(without_bid, competing, limit)
+  require is_best(beside_bid, others, limit - weight(bid))
+
+  spec offer = Bid { ..bid, price }
+  spec changed = with_offer(bids, offer)
+  spec tying_price = money(without_bid) - money(beside_bid)
+  claim every winners: List<Bid> {
+    if is_best(winners, changed, limit) and price != tying_price {
+      winners.has(offer) == (price > tying_price)
+    }
+  } by {
+    prove changed.has(offer)
+    prove weight(offer) == weight(bid)
+    prove every other in changed { other == offer or competing.has(other) }
+    prove every other in competing { changed.has(other) }
+    prove every other in others { changed.has(other) and can_both_win(offer, other) }
+    prove has_companions(others, offer, changed)
+    wins_above_the_tie(offer, changed, limit, competing, others, without_bid, beside_bid, winners)
   }
 }
