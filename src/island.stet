@@ -1,0 +1,82 @@
+// Makes up an island from a seed: its families, when each is on the shore, and the roc's strength.
+import arrays
+import random { Rng }
+import ./families { Elephant, Family, Tonnes }
+
+pub const flight_count = 7
+
+// A family waits on the shore for these flights, counted from 1. Then its ground floods.
+pub data Stay { family: Family, first_flight: Int, last_flight: Int }
+
+pub data Island {
+  stays: List<Stay>,
+  lifts: List<Size>,  // The roc's weight limit on each flight, in tonnes.
+}
+  where every i, a in stays {
+    every j, b in stays { i == j or a.family.letter != b.family.letter }
+  }
+
+// A family's letter is the initial of its eldest.
+const elders: List<Text> = [
+  "Amara", "Bisa", "Chipo", "Dalia", "Esi", "Farai", "Gita", "Hawa", "Imani", "Jaya", "Kamala",
+  "Lulu", "Mosi", "Nia", "Oni", "Priya", "Qamar", "Rani", "Sefu", "Tembo", "Uma", "Vusi", "Wema",
+  "Xola",
+]
+
+// No family has more than two calves, so these are enough for every elder.
+const calves: List<Text> = [
+  "Acorn", "Bean", "Biscuit", "Bubble", "Bumble", "Button", "Clove", "Crumb", "Dab", "Date",
+  "Doodle", "Dot", "Fig", "Flap", "Fudge", "Ginger", "Hiccup", "Honk", "Jam", "Lentil", "Mango",
+  "Midge", "Mint", "Muddle", "Nib", "Noodle", "Nutmeg", "Olive", "Peanut", "Pebble", "Pickle",
+  "Pip", "Plum", "Puddle", "Quince", "Raisin", "Rumble", "Sesame", "Smudge", "Sprout", "Squirt",
+  "Stomp", "Thimble", "Toot", "Truffle", "Tuck", "Waddle", "Wobble",
+]
+
+const clans: List<Text> = ["Acacia", "Baobab", "Cedar", "Ebony", "Lotus", "Marula", "Palm", "Teak"]
+
+// Families reach the shore in parties of three. A party is one clan, or a clan of two and a loner.
+const party_size = 3
+
+fn draw_elephants(edit rng: Rng, elder: Str, edit calf_names: List<Text>) -> List<Elephant> {
+  calf_count = rng.below(3)
+  tonnes: Tonnes = if calf_count == 0 { rng.between(2, 5) } else { rng.between(2, 3) }
+  var elephants: List<Elephant> = [Elephant { name: elder, tonnes }]
+  for _ in 0..calf_count {
+    name = calf_names.pop() else panic("there are two names for each elder's calves")
+    elephants.push(Elephant { name, tonnes: 1 })
+  }
+
+  elephants
+}
+
+// Larger families tend to be worth more, but keepers' tastes differ widely. A worth is even, so
+// that the bonus for kin comes to whole coins. Loners make up for having no kin.
+fn draw_worth(edit rng: Rng, elephants: [Elephant], is_loner: Bool) -> Int {
+  size = elephants.sum(elephant => elephant.tonnes) + elephants.size
+  percent = rng.between(40, 260) + if is_loner { 100 } else { 0 }
+  2 * (size * percent).ceil_div(100)
+}
+
+pub fn Island.new(seed: Int) -> Island {
+  var rng = random.new(seed), calf_names = copy calves, clan_names = copy clans
+  rng.shuffle(edit calf_names)
+  rng.shuffle(edit clan_names)
+
+  var stays = List<Stay>()
+  for party, clan_name in clan_names {
+    first_flight = max(party, 1)  // Two parties are waiting for the first flight.
+    has_loner = rng.below(2) == 0
+    for place in 0..party_size {
+      elder = elders[party * party_size + place]
+      is_loner = has_loner and place == party_size - 1
+      elephants = draw_elephants(edit rng, elder, edit calf_names)
+      worths: [Int; 4] = arrays.map([0; 4], _ => draw_worth(edit rng, elephants, is_loner))
+      clan: Text? = if is_loner { none } else { clan_name }
+      family = Family { letter: Char(elder[0]), elephants, clan, worths }
+      last_flight = min(first_flight + rng.between(1, 2), flight_count)
+      stays.push(Stay { family, first_flight, last_flight })
+    }
+  }
+
+  Island { stays, lifts: List.filled_by(flight_count, _ => rng.between(9, 13)) }
+}

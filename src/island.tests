@@ -1,0 +1,32 @@
+test "a seed always makes the same island, and another seed a different one" {
+  expect Island(7) == Island(7)
+  expect Island(7) != Island(8)
+}
+
+test "every elephant is in just one family" (seed: Int) {
+  names = Island(seed).stays.flat_map(stay => stay.family.elephants).map(elephant => elephant.name)
+  expect Set.of(names).size == names.size
+}
+
+test "every flight has newcomers, and the roc can lift any one family" (seed: Int) {
+  island = Island(seed)
+  expect island.lifts.size == flight_count
+  for flight in 1..=flight_count {
+    expect island.stays.count(stay => stay.first_flight == flight) >= 3
+  }
+
+  for stay in island.stays {
+    expect 1 <= stay.first_flight <= stay.last_flight <= flight_count
+    expect island.lifts.all(lift => stay.family.tonnes() <= lift)
+    expect stay.family.worths.all(worth => worth > 0 and worth % 2 == 0)
+  }
+}
+
+test "a clan's families arrive together" (seed: Int) {
+  stays = Island(seed).stays
+  for stay in stays {
+    kin = stays.filter(other => stay.family.is_kin_of(other.family))
+    expect kin.is_empty() == (stay.family.clan is none)
+    expect kin.all(other => other.first_flight == stay.first_flight)
+  }
+}
