@@ -1,0 +1,213 @@
+// The state of a game, and the only ways to change it: placing a bid, dropping one, and flying.
+import ./auction { Bid, Price }
+import ./families { Family }
+import ./island { Island }
+import ./keepers { Keeper }
+
+pub const starting_purse = 150
+
+pub type Game {
+  pub readonly island: Island,
+  pub readonly flights_flown: Size = 0,
+  pub readonly bids: List<Bid> = [],  // For the coming flight, in the order that they were placed.
+  pub readonly won: List<Bid> = [],   // The winning bids of all flights so far.
+}
+  // No purse goes below zero.
+  claim every keeper: Keeper { spent(@won, keeper) <= starting_purse }
+  // No family flies twice, whether in two groups or in one.
+  claim are_apart(@won)
+  claim every bid in @won { has_no_repeats(bid.group) }
+  // So any bid that's been placed has to be one that could win without breaking those rules.
+  claim every bid in @bids { is_safe_to_accept(bid, @won) }
+
+pub spec fn spent(won: [Bid], keeper: Keeper) -> Int {
+  won.sum(bid => if bid.keeper == keeper { bid.price } else { 0 })
+}
+
+pub spec fn are_apart(won: [Bid]) -> Bool {
+  every i, a in won {
+    every j, b in won { i == j or not auction.share_a_family(a, b) }
+  }
+}
+
+pub spec fn has_no_repeats(group: [Family]) -> Bool {
+  every family in group { group.count_of(family) == 1 }
+}
+
+pub spec fn is_safe_to_accept(bid: Bid, won: [Bid]) -> Bool {
+  spent(won, bid.keeper) + bid.price <= starting_purse
+    and has_no_repeats(bid.group)
+    and every earlier in won { not auction.share_a_family(bid, earlier) }
+}
+
+pub type Refusal =
+  | no_families
+  | not_on_shore(Char)
+  | too_heavy(tonnes: Int, limit: Int)
+  | price_too_low
+  | cannot_afford(purse: Int)
+  | no_such_bid
+
+// How one bid did, and the least price at which it would have won.
+pub data Verdict { bid: Bid, has_won: Bool, needed: Price }
+
+pub data Outcome {
+  verdicts: List<Verdict>,
+  limit: Size,
+  swimmers: List<Family>,  // Those left behind whose ground has now flooded.
+}
+
+pub fn Game.new(take island: Island) -> Game { Game { island } }
+
+pub fn Game.is_over(self) -> Bool { @flights_flown >= @island.lifts.size }
+
+// The number of the coming flight, counted from 1.
+pub fn Game.flight(self) -> Int { @flights_flown + 1 }
+
+pub fn Game.limit(self) -> Size {
+  require not @is_over()
+
+  @island.lifts[@flights_flown]
+}
+
+pub fn Game.purse(self, keeper: Keeper) -> Int {
+  claim result == starting_purse - spent(@won, keeper)
+  claim result >= 0
+
+  starting_purse - @won.sum(bid => if bid.keeper == keeper { bid.price } else { 0 })
+}
+
+// What the keeper's rescues are worth. It's paid when the game ends, so it can't be bid.
+pub fn Game.reward(self, keeper: Keeper) -> Int {
+  @won.filter(bid => bid.keeper == keeper).sum(bid => families.worth(bid.group, keeper))
+}
+
+pub fn Game.score(self, keeper: Keeper) -> Int { @purse(keeper) + @reward(keeper) }
+
+// The families that can be bid on for the coming flight.
+pub fn Game.shore(self) -> List<Family> {
+  claim has_no_repeats(result)
+  claim every family in result {
+    every bid in @won { not bid.group.has(family) }
+  }
+
+  var shore = List<Family>()
+  for at, stay in @island.stays {
+    invariant every family in shore {
+      any earlier in @island.stays[..at] { earlier.family == family }
+    }
+
+    invariant has_no_repeats(shore)
+
+    is_due = stay.first_flight <= @flight() <= stay.last_flight
+    if is_due and not @won.any(bid => bid.group.has(stay.family)) { shore.push(stay.family) }
+  }
+
+  shore
+}
+
+pub fn Game.is_last_chance(self, family: Family) -> Bool {
+  @island.stays.any(stay => stay.family == family and stay.last_flight == @flight())
+}
+
+// The families on the shore that have these letters, whatever order the letters are in.
+pub fn Game.group(self, letters: Str) -> List<Family> {
+  claim if succeeds { has_no_repeats(result) }
+  claim if succeeds {
+    every family in result {
+      every bid in @won { not bid.group.has(family) }
+    }
+  }
+
+  shore = @shore()
+  wanted = letters.char_list()
+  if wanted.is_empty() { fail Refusal.no_families }
+  for letter in wanted {
+    if not shore.any(family => family.letter == letter) { fail Refusal.not_on_shore(letter) }
+  }
+
+  shore.filter(family => wanted.has(family.letter))
+}
+
+// Adds an alternative to the keeper's bids. It replaces any bid of theirs on the same group.
+pub fn Game.place(edit self, keeper: Keeper, letters: Str, coins: Int) -> Bid {
+  require not @is_over()
+  claim if fails { identical(self, old self) }
+  claim @won == old @won
+  claim if succeeds {
+    @bids.has(result) and result.keeper == keeper and result.price == coins
+  }
+
+  group = @group(letters)
+  tonnes = families.tonnes(group)
+  if tonnes > @limit() { fail Refusal.too_heavy(tonnes, @limit()) }
+  price = Price.of(coins) else fail Refusal.price_too_low
+  if price > @purse(keeper) { fail Refusal.cannot_afford(@purse(keeper)) }
+
+  bid = Bid { keeper, group, price }
+  @bids = @bids.filter(other => not other.is_same_request(bid)) + [bid]
+  bid
+}
+
+pub fn Game.withdraw(edit self, keeper: Keeper, letters: Str) -> Bid {
+  claim @won == old @won
+
+  group = @group(letters)
+  at = @bids.find_where(bid => bid.keeper == keeper and bid.group == group)
+    else fail Refusal.no_such_bid
+  @bids.remove(at)
+}
+
+// Holds the auction, and moves on to the next flight.
+pub fn Game.fly(edit self) -> Outcome {
+  require not @is_over()
+  spec earlier = (old @won).size
+
+  // Past flights stand, and what's added to them is the best-paying load that the roc can lift.
+  claim (old @won).is_prefix_of(@won)
+  claim auction.is_best(@won[earlier..], old @bids, (old @island).lifts[old @flights_flown])
+
+  // Every bid gets a verdict, which says whether it flew and what it needed.
+  claim result.verdicts.size == (old @bids).size
+  claim every at, verdict in result.verdicts {
+    verdict.bid == (old @bids)[at]
+      and verdict.has_won == @won[earlier..].has(verdict.bid)
+      and verdict.needed == auction.least_winning_price(verdict.bid, old @bids, result.limit)
+  }
+
+  claim result.limit == (old @island).lifts[old @flights_flown]
+
+  limit = @limit()
+  winners = auction.best_load(@bids, limit)
+  verdicts = @bids.map(bid => {
+    needed = auction.least_winning_price(bid, @bids, limit)
+    Verdict { bid, has_won: winners.has(bid), needed }
+  })
+
+  swimmers = @shore().filter(family => {
+    @is_last_chance(family) and not winners.any(bid => bid.group.has(family))
+  })
+
+  prove every keeper: Keeper { spent(@won + winners, keeper) <= starting_purse } by {
+    pays_at_most_once(winners, keeper, starting_purse - spent(@won, keeper))
+  }
+
+  @won.append(winners)
+  @bids.clear()
+  @flights_flown += 1
+  Outcome { verdicts, limit, swimmers }
+}
+
+// Together, a keeper's alternatives may be more than their purse. That's safe as only one can win.
+proof fn pays_at_most_once(load: [Bid], keeper: Keeper, purse: Int) {
+  require every i, a in load {
+    every j, b in load { i == j or a.keeper != b.keeper }
+  }
+
+  require purse >= 0,
+    every bid in load {
+      if bid.keeper == keeper { bid.price <= purse }
+    }
+
+  claim spent(load, keeper) <= purse
+}

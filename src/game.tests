@@ -1,0 +1,87 @@
+import ./samples { small_island }
+
+test "winners pay their bids and get their groups, and losers pay nothing" {
+  var game = Game(small_island())
+  _ = game.place(:you, "BA", 30)
+  _ = game.place(:hasan, "C", 12)
+  _ = game.place(:sinbad, "D", 15)
+  outcome = game.fly()
+  expect outcome.verdicts.map(verdict => (verdict.has_won, Int(verdict.needed)))
+    == [(true, 27), (false, 16), (false, 19)]
+  expect Keeper.all.map(keeper => game.purse(keeper)) == [120, 150, 150, 150]
+  expect Keeper.all.map(keeper => game.score(keeper)) == [165, 150, 150, 150]
+  expect families.letters(outcome.swimmers) == "C"
+  expect families.letters(game.shore()) == "DE"
+  expect game.bids.is_empty() and not game.is_over()
+  expect game.place(:you, "A", 1) fails :not_on_shore('A')
+  expect game.place(:you, "C", 1) fails :not_on_shore('C')
+
+  expect families.letters(game.fly().swimmers) == "DE"
+  expect game.is_over()
+}
+
+test "a bid that can't be honored is refused" {
+  var game = Game(small_island())
+  expect game.place(:you, "", 5) fails :no_families
+  expect game.place(:you, "AE", 5) fails :not_on_shore('E')
+  expect game.place(:you, "AD", 5) fails :too_heavy(9, 8)
+  expect game.place(:you, "A", each(0, -1, Int.min_value())) fails :price_too_low
+  expect game.place(:you, "A", each(151, Int.max_value())) fails :cannot_afford(150)
+  expect game.bids.is_empty()
+}
+
+test "each alternative may be for the whole purse" {
+  var game = Game(small_island())
+  for letters in ["A", "B", "C"] { _ = game.place(:you, letters, starting_purse) }
+  _ = game.fly()
+  expect game.purse(:you) == 0
+  expect game.place(:you, "E", 1) fails :cannot_afford(0)
+}
+
+test "a keeper can change or withdraw their own bid, and nobody else's" {
+  var game = Game(small_island())
+  _ = game.place(:hasan, "AB", 7)
+  _ = game.place(:you, "AB", 30)
+  _ = game.place(:you, "BAB", 20)
+  expect game.bids.map(bid => Int(bid.price)) == [7, 20]
+  expect game.withdraw(:you, "BA").price == 20
+  expect game.withdraw(:you, "AB") fails :no_such_bid
+  expect game.bids.size == 1
+}
+
+type Coins = Int where 0 <= it <= 160
+type Move = bid(Keeper, u8, u8, Coins) | fly
+
+test "whatever is bid, no elephant flies twice and the coins add up" (seed: u8, moves: List<Move>) {
+  var game = Game(Island(seed)), flown = Set<Text>(), purses = [starting_purse; 4]
+  for move in moves {
+    if game.is_over() { break }
+    shore = game.shore()
+    match move {
+      :bid(keeper, a, b, coins) => {
+        letters = families.letters([shore[Int(a) % shore.size], shore[Int(b) % shore.size]])
+        _ = game.place(keeper, letters, coins) catch :too_heavy(_, _)
+            | :price_too_low
+            | :cannot_afford(_) {
+          continue
+        }
+      }
+      :fly => {
+        var room = Int(game.limit())
+        for verdict in game.fly().verdicts {
+          expect verdict.has_won == (verdict.bid.price >= verdict.needed)
+          if not verdict.has_won { continue }
+          purses[Int(verdict.bid.keeper)] -= verdict.bid.price
+          for elephant in verdict.bid.group.flat_map(family => family.elephants) {
+            expect not flown.has(elephant.name)
+            flown.add(elephant.name)
+            room -= elephant.tonnes
+          }
+        }
+
+        expect room >= 0 and purses.all(purse => purse >= 0)
+        expect Keeper.all.map(keeper => game.purse(keeper)) == purses
+      }
+    }
+  }
+}
