@@ -1,0 +1,59 @@
+// The computer's keepers: what they bid, and how they adjust to each flight's results.
+import ./auction { Bid }
+import ./families { Family }
+import ./game { Verdict }
+import ./keepers { Keeper }
+
+// A rival's price for a group, as a percentage of what the group is worth to them.
+pub type Boldness = Int where 30 <= it <= 90
+
+pub data Rival {
+  keeper: Keeper,
+  appetite: Int,  // The heaviest group that they bid on, as a percentage of the roc's limit.
+  boldness: Boldness,
+}
+
+pub const lineup: List<Rival> = [
+  Rival { keeper: :zubaida, appetite: 100, boldness: 65 },
+  Rival { keeper: :hasan, appetite: 55, boldness: 50 },
+  Rival { keeper: :sinbad, appetite: 70, boldness: 60 },
+]
+
+const alternatives = 3
+
+fn Rival.price(self, group: [Family], purse: Int) -> Int {
+  min(families.worth(group, @keeper) * @boldness / 100, purse)
+}
+
+// Bids on the groups that the rival would pay most for, and when the purse runs low, the lightest
+// of those. They don't overlap, so that one may fit beside whatever else wins.
+// A rival is never given the game itself, which has the other keepers' sealed bids.
+pub fn Rival.bids(self, shore: [Family], limit: Int, purse: Int) -> List<Bid> {
+  groups = families.liftable_groups(shore, limit * @appetite / 100)
+  var bids = List<Bid>()
+  for group in groups.sorted_by(group => (-@price(group, purse), families.tonnes(group))) {
+    if bids.size == alternatives { break }
+    if bids.any(bid => bid.group.any(family => group.has(family))) { continue }
+    price = @price(group, purse)
+    if price >= 1 { bids.push(Bid { keeper: @keeper, group, price }) }
+  }
+
+  bids
+}
+
+fn needed_percent(verdict: Verdict) -> Int {
+  (100 * verdict.needed).ceil_div(families.worth(verdict.bid.group, verdict.bid.keeper))
+}
+
+// A winner moves halfway down to what would have been enough. A loser moves halfway up to what
+// their nearest miss needed.
+pub fn Rival.learn(edit self, verdicts: [Verdict]) {
+  own = verdicts.filter(verdict => verdict.bid.keeper == @keeper)
+  if own.first_where(verdict => verdict.has_won) is some(win) {
+    enough = needed_percent(win).clamp(30, @boldness)
+    @boldness = (@boldness + enough) / 2
+  } else if own.map(needed_percent).min() is some(nearest) {
+    enough = nearest.clamp(@boldness, 90)
+    @boldness = (@boldness + enough).ceil_div(2)
+  }
+}

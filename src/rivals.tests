@@ -1,0 +1,54 @@
+import ./game { Game }
+import ./island { Island }
+import ./samples { family, small_island }
+
+fn offers(rival: Rival, limit: Int, purse: Int) -> Text {
+  bids = rival.bids(Game(small_island()).shore(), limit, purse)
+  bids.map(bid => "{families.letters(bid.group)} {bid.price}").join(", ")
+}
+
+test "a rival bids a share of what its favorite groups are worth, as far as its purse goes" {
+  large = Rival { keeper: :zubaida, appetite: 100, boldness: 50 }
+  expect offers(large, 8, 100) == "AB 22, CD 20"
+  expect offers(large, 8, 21) == "AB 21, CD 20"
+  expect offers(large, 8, 0) == ""
+  expect offers(Rival { ..large, appetite: 50 }, 8, 100) == "A 10, C 8, B 5"
+}
+
+fn verdict(keeper: Keeper, has_won: Bool, needed: auction.Price) -> Verdict {
+  Verdict { bid: Bid { keeper, group: [family('A', 3, 100)], price: 60 }, has_won, needed }
+}
+
+fn boldness_after(verdicts: [Verdict]) -> Int {
+  var rival = Rival { keeper: :hasan, appetite: 50, boldness: 60 }
+  rival.learn(verdicts)
+  rival.boldness
+}
+
+test "a loser bids more, a winner bids less, and neither goes to extremes" {
+  expect boldness_after([verdict(:hasan, false, 99), verdict(:hasan, false, 70)]) == 65
+  expect boldness_after([verdict(:hasan, false, 5000)]) == 75
+  expect boldness_after([verdict(:hasan, false, 99), verdict(:hasan, true, 50)]) == 55
+  expect boldness_after([verdict(:hasan, true, 1)]) == 45
+  expect boldness_after([verdict(:you, true, 1)]) == 60
+}
+
+test "a rival's bids are legal, and never more than the group is worth" (seed: Int, purse: u8) {
+  var state = Game(Island(seed))
+  for rival in lineup {
+    for bid in rival.bids(state.shore(), state.limit(), min(Int(purse), game.starting_purse)) {
+      expect state.place(rival.keeper, families.letters(bid.group), bid.price) == bid
+      expect bid.price <= purse and bid.price < families.worth(bid.group, rival.keeper)
+    }
+  }
+}
+
+test "a rival doesn't look at what a family is worth to the player" (seed: Int, worth: u8) {
+  shore = Game(Island(seed)).shore()
+  var changed = copy shore
+  for edit member in changed { member.worths[Int(Keeper.you)] = worth }
+  for rival in lineup {
+    expect rival.bids(shore, 10, 100).map(bid => (families.letters(bid.group), bid.price))
+      == rival.bids(changed, 10, 100).map(bid => (families.letters(bid.group), bid.price))
+  }
+}
