@@ -1,0 +1,35 @@
+// Reads a line that the player typed. Families are named by their letters, in capitals.
+import unicode
+
+pub type Command = bid(letters: Text, coins: Int) | drop(letters: Text) | look | fly | help | quit
+
+pub table Mistake | message: Str {
+  unknown         | "I don't know that one. Type help for the commands."
+  bad_bid         | "A bid is some families' letters and a whole number of coins, as in: bid AB 30"
+}
+
+fn letters_of(words: [Text]) -> Text { words.join("").upper_ascii() }
+
+// Returns none for a blank line.
+pub fn parse(line: Str) -> Command? {
+  words: List<Text> = unicode.words(line.lower_ascii()).map(word => "{word}")
+  verb = try words.first()
+  rest = words[1..]
+  match verb {
+    "bid" => {
+      coins = rest.last()?.to_int() else fail Mistake.bad_bid
+      if rest.size < 2 { fail Mistake.bad_bid }
+      :bid(letters_of(rest[..rest.size - 1]), coins)
+    }
+    "drop" => :drop(letters_of(rest))
+    "look" if rest.is_empty() => :look
+    "fly" if rest.is_empty() => :fly
+    "help" | "?" => :help
+    "quit" if rest.is_empty() => :quit
+    else => {
+      // "AB 30" is short for "bid AB 30".
+      [price] = rest else fail Mistake.unknown
+      :bid(verb.upper_ascii(), price.to_int() else fail Mistake.unknown)
+    }
+  }
+}
