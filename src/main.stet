@@ -1,12 +1,26 @@
 import cli
+import io
+import ./island { Island }
+import ./session { Session }
 
 // Bidding for the Roc: an auction game for places on a giant bird.
-data Options {}
+data Options {
+  seed: Int?,  // play island number N, in place of a random one
+}
 
-Options is cli.Cli
+Options is cli.Cli { seed as "--seed N" }
+
+fn play(seed: Int) {
+  var sitting = Session(Island(seed)), input = io.stdin()
+  io.write_stdout("BIDDING FOR THE ROC (island {seed})\n\n{sitting.opening()}")
+  while not sitting.is_over() {
+    line = if input.read_line() is some(typed) { typed.utf8_lossy() } else { "quit" }
+    io.write_stdout(sitting.respond(line))
+  }
+}
 
 fn main() -> u8 {
-  _ = cli.read<Options>("roc") catch e { return cli.report(e) }
-  Console.print("BIDDING FOR THE ROC")
+  options = cli.read<Options>("roc") catch e { return cli.report(e) }
+  play(options.seed else Random.below(100_000)) catch e { return io.report(1, "roc: {e}") }
   0
 }

@@ -1,0 +1,63 @@
+import ./samples { small_island }
+
+test "the board shows the shore, the purses and the player's bids" {
+  var sitting = Session(small_island())
+  expect sitting.respond("ba 30")
+    == "You bid 30 for AB: 8 tonnes, worth 45 to you, so you'd gain 15.\n"
+  expect sitting.respond("d 30")
+    == "You bid 30 for D: 5 tonnes, worth 24 to you, so you'd LOSE 6.\n"
+  expect sitting.respond("drop d") == "You take back your bid for D.\n"
+  expect sitting.respond("look") == """
+
+    === Flight 1 of 2: the roc can lift 8 tonnes ===
+       Family                     Tonnes  Worth  Clan
+    A  A0 with A1, A2 and A3           4     20  Baobab
+    B  B0 with B1, B2 and B3           4     10  Baobab
+    C  C0 with C1 and C2               3     16  -       ~ last chance
+    D  D0 with D1, D2, D3 and D4       5     24  -
+    Purses: You 150, Zubaida 150, Hasan 150, Sinbad 150
+    You bid 30 for AB: 8 tonnes, worth 45 to you, so you'd gain 15.
+    Place your bids, and then type fly.
+
+    """
+}
+
+test "each mistake is explained, and changes nothing" {
+  var sitting = Session(small_island())
+  expect sitting.respond("bid AE 5") == "Family E isn't on the shore.\n"
+  expect sitting.respond("bid A\u{1b} 5") == "Families are named by the letters A to Z.\n"
+  expect sitting.respond("bid AD 5") == "That group weighs 9 tonnes, and the roc can only lift 8.\n"
+  expect sitting.respond("bid A -5") == "A bid has to be at least 1 coin.\n"
+  expect sitting.respond("bid A 151") == "You only have 150 coins.\n"
+  expect sitting.respond("drop A") == "You have no bid on that group.\n"
+  expect sitting.respond("drop") == "Name some families by their letters.\n"
+  expect sitting.respond("dance") == "I don't know that one. Type help for the commands.\n"
+  expect sitting.respond("") == ""
+  expect sitting == Session(small_island())
+}
+
+test "the player's bids are sealed from the rivals" (
+  seed: Int,
+  earlier_flights: [Bool; 6],
+  coins: u8,
+) {
+  var passing = Session(Island(seed))
+  for _ in 0..earlier_flights.count(flies => flies) { _ = passing.fly() }
+  var bidding = copy passing
+  for family in bidding.state.shore() { _ = bidding.respond("bid {family.letter} {coins}") }
+  rival_bids = bidding.fly().verdicts.map(verdict => verdict.bid).filter(bid => bid.keeper != :you)
+  expect rival_bids == passing.fly().verdicts.map(verdict => verdict.bid)
+}
+
+test "rivals adjust after a flight" {
+  var sitting = Session(small_island())
+  _ = sitting.respond("bid AB 150")
+  _ = sitting.respond("fly")
+  for at, rival in sitting.opponents { expect rival.boldness > rivals.lineup[at].boldness }
+}
+
+test "any line is answered in whole lines" (seed: Int, verb: u8, rest: Text) {
+  var sitting = Session(Island(seed))
+  reply = sitting.respond(["", "bid ", "drop "][verb % 3] + rest)
+  expect reply.is_empty() or reply.ends_with("\n")
+}

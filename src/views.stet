@@ -1,0 +1,80 @@
+// The text that the player reads while bidding. Every function returns whole lines.
+import unicode
+import ./auction { Bid }
+import ./families { Family }
+import ./game { Game, Refusal }
+import ./keepers { Keeper }
+
+pub const help: Str = """
+  Commands:
+    bid AB 30   offer 30 coins to fly families A and B together (or just: AB 30)
+    drop AB     take that bid back
+    look        show the shore, the purses and your bids
+    fly         seal your bids and let the roc choose (with none, you pass)
+    help, quit
+
+  """
+
+pub fn coins(count: Int) -> Text { count.with_noun("coin", "coins") }
+
+// Joins names as a sentence would: "A, B and C".
+pub fn listed(names: [Text]) -> Text {
+  if names.size < 2 { return names.join("") }
+  "{names[..names.size - 1].join(", ")} and {names[names.size - 1]}"
+}
+
+fn members(family: Family) -> Text {
+  names = family.elephants.map(elephant => elephant.name)
+  if names.size < 2 { listed(names) } else { "{names[0]} with {listed(names[1..])}" }
+}
+
+fn shore(state: Game) -> Text {
+  var rows: List<List<Text>> = [["", "Family", "Tonnes", "Worth", "Clan"]]
+  for family in state.shore() {
+    var row: List<Text> = [
+      "{family.letter}",
+      members(family),
+      "{family.tonnes()}",
+      "{families.worth([family], :you)}",
+      family.clan else "-",
+    ]
+    if state.is_last_chance(family) { row.push("~ last chance") }
+    rows.push(row)
+  }
+
+  unicode.format_table(rows, [:left, :left, :right, :right])
+}
+
+fn measures(group: [Family]) -> Text {
+  "{families.tonnes(group)} tonnes, worth {families.worth(group, :you)} to you"
+}
+
+pub fn own_bid(bid: Bid) -> Text {
+  profit = families.worth(bid.group, :you) - bid.price
+  prospect = if profit < 0 { "LOSE {-profit}" } else { "gain {profit}" }
+  "You bid {bid.price} for {families.letters(bid.group)}: {measures(bid.group)}, so you'd {prospect}.\n"
+}
+
+// All that the player may know before a flight.
+pub fn board(state: Game) -> Text {
+  purses = Keeper.all.map(keeper => "{keeper.title} {state.purse(keeper)}").join(", ")
+  own_bids = state.bids.filter(bid => bid.keeper == :you).map(own_bid).join("")
+  "\n=== Flight {state.flight()} of {state.island.lifts.size}: the roc can lift {state.limit()} tonnes ===\n"
+    + shore(state)
+    + "Purses: {purses}\n"
+    + own_bids
+    + "Place your bids, and then type fly.\n"
+}
+
+pub fn refusal(reason: Refusal) -> Text {
+  match reason {
+    :no_families => "Name some families by their letters.\n"
+    :not_on_shore(letter) if letter is 'A'..='Z' => "Family {letter} isn't on the shore.\n"
+    :not_on_shore(_) => "Families are named by the letters A to Z.\n"
+    :too_heavy(tonnes, limit) =>
+      "That group weighs {tonnes} tonnes, and the roc can only lift {limit}.\n"
+    :price_too_low => "A bid has to be at least 1 coin.\n"
+    :cannot_afford(purse) => "You only have {coins(purse)}.\n"
+    :no_such_bid => "You have no bid on that group.\n"
+  }
+}
