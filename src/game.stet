@@ -57,6 +57,12 @@ pub data Outcome {
   swimmers: List<Family>,  // Those left behind whose ground has now flooded.
 }
 
+pub fn Outcome.winners(self) -> List<Bid> {
+  @verdicts.filter(verdict => verdict.has_won).map(verdict => verdict.bid)
+}
+
+pub fn Outcome.has_won(self, keeper: Keeper) -> Bool { @winners().any(bid => bid.keeper == keeper) }
+
 pub fn Game.new(take island: Island) -> Game { Game { island } }
 
 pub fn Game.is_over(self) -> Bool { @flights_flown >= @island.lifts.size }

@@ -3,6 +3,7 @@ import ./commands { Command }
 import ./families
 import ./game { Game, Outcome }
 import ./island { Island }
+import ./reports
 import ./rivals { Rival }
 import ./views
 
@@ -16,7 +17,8 @@ pub fn Session.is_over(self) -> Bool { @has_quit or @state.is_over() }
 
 pub fn Session.opening(self) -> Text { views.help + views.board(@state) }
 
-fn Session.fly(edit self) -> Outcome {
+// The rivals bid, and the roc chooses.
+fn Session.hold_auction(edit self) -> Outcome {
   for rival in @opponents {
     for bid in rival.bids(@state.shore(), @state.limit(), @state.purse(rival.keeper)) {
       _ = @state.place(bid.keeper, families.letters(bid.group), bid.price) catch _ {
@@ -25,9 +27,22 @@ fn Session.fly(edit self) -> Outcome {
     }
   }
 
-  outcome = @state.fly()
-  for edit rival in @opponents { rival.learn(outcome.verdicts) }
-  outcome
+  @state.fly()
+}
+
+fn Session.fly(edit self) -> Text {
+  outcome = @hold_auction()
+  report = reports.flight(outcome)
+  if @state.is_over() { return report + reports.ending(@state) }
+
+  var moods = List<Text>()
+  for edit rival in @opponents {
+    before = rival.boldness
+    rival.learn(outcome.verdicts)
+    if reports.mood(rival.keeper, rival.boldness - before) is some(mood) { moods.push(mood) }
+  }
+
+  report + (if moods.is_empty() { "" } else { "{moods.join(" ")}\n" }) + views.board(@state)
 }
 
 fn Session.obey(edit self, command: Command) -> Text {
@@ -38,14 +53,11 @@ fn Session.obey(edit self, command: Command) -> Text {
       "You take back your bid for {families.letters(bid.group)}.\n"
     }
     :look => views.board(@state)
-    :fly => {
-      _ = @fly()
-      if @state.is_over() { "" } else { views.board(@state) }
-    }
+    :fly => @fly()
     :help => views.help
     :quit => {
       @has_quit = true
-      ""
+      "\nYou leave the island early.\n{reports.standings(@state)}"
     }
   }
 }

@@ -45,8 +45,9 @@ test "the player's bids are sealed from the rivals" (
   for _ in 0..earlier_flights.count(flies => flies) { _ = passing.fly() }
   var bidding = copy passing
   for family in bidding.state.shore() { _ = bidding.respond("bid {family.letter} {coins}") }
-  rival_bids = bidding.fly().verdicts.map(verdict => verdict.bid).filter(bid => bid.keeper != :you)
-  expect rival_bids == passing.fly().verdicts.map(verdict => verdict.bid)
+  rival_bids =
+    bidding.hold_auction().verdicts.map(verdict => verdict.bid).filter(bid => bid.keeper != :you)
+  expect rival_bids == passing.hold_auction().verdicts.map(verdict => verdict.bid)
 }
 
 test "rivals adjust after a flight" {

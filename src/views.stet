@@ -1,5 +1,6 @@
 // The text that the player reads while bidding. Every function returns whole lines.
 import unicode
+import unicode/wrapping
 import ./auction { Bid }
 import ./families { Family }
 import ./game { Game, Refusal }
@@ -21,6 +22,10 @@ pub fn coins(count: Int) -> Text { count.with_noun("coin", "coins") }
 pub fn listed(names: [Text]) -> Text {
   if names.size < 2 { return names.join("") }
   "{names[..names.size - 1].join(", ")} and {names[names.size - 1]}"
+}
+
+pub fn paragraph(text: Str) -> Text {
+  wrapping.at_spaces(text, 78.0, word => F64(word.size)).join("\n") + "\n"
 }
 
 fn members(family: Family) -> Text {

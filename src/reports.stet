@@ -1,0 +1,124 @@
+// The text that follows a flight, and the end of the game. Every function returns whole lines.
+import unicode
+import ./auction
+import ./families
+import ./game { Game, Outcome, Verdict }
+import ./keepers { Keeper }
+import ./views { coins, listed }
+
+// A picture of the load, with a letter for each tonne and a dot for each that's spare.
+fn talons(outcome: Outcome) -> Text {
+  var picture = "", spare = Int(outcome.limit)
+  for bid in outcome.winners() {
+    picture.add("({bid.group.map(family => "{family.letter}".repeat(family.tonnes())).join("")})")
+    spare -= bid.tonnes()
+  }
+
+  picture + ".".repeat(spare)
+}
+
+fn lift_off(outcome: Outcome) -> Text {
+  winners = outcome.winners()
+  if winners.is_empty() { return "Nobody bids, and the roc flies off empty.\n" }
+  load = winners.flat_map(bid => bid.group)
+  heads = families.head_count(load).with_noun("elephant", "elephants")
+  picture = [`\\\\\\\\\_(o>_/////////`, `/ \`, talons(outcome)[..]]
+    .map(line => " ".repeat(20 - line.size / 2) + line + "\n")
+    .join("")
+  tonnes = "{families.tonnes(load)} of {outcome.limit} tonnes"
+  "{picture}The roc lifts {heads}, {tonnes}, for {coins(auction.takings(winners))}.\n"
+}
+
+fn remark(verdict: Verdict) -> Text {
+  bid = verdict.bid
+  worth = if bid.keeper == :you { " (worth {families.worth(bid.group, :you)} to you)" } else { "" }
+  if not verdict.has_won { return "needed {verdict.needed}{worth}" }
+  if verdict.needed == bid.price {
+    "just enough{worth}"
+  } else {
+    "{verdict.needed} was enough{worth}"
+  }
+}
+
+fn row(verdict: Verdict) -> List<Text> {
+  [
+    if verdict.has_won { "WON" } else { "lost" },
+    verdict.bid.keeper.title,
+    families.letters(verdict.bid.group),
+    "{verdict.bid.tonnes()}",
+    "{verdict.bid.price}",
+    remark(verdict),
+  ]
+}
+
+// The winning bids, and then every bid of each keeper who lost. A rival who won keeps their other
+// bids secret.
+fn results(outcome: Outcome) -> Text {
+  won = outcome.verdicts.filter(verdict => verdict.has_won)
+  if won.is_empty() { return "" }
+  lost = outcome.verdicts.filter(verdict => {
+    not verdict.has_won and (verdict.bid.keeper == :you or not outcome.has_won(verdict.bid.keeper))
+  })
+
+  heading: List<Text> = ["", "Keeper", "Group", "Tonnes", "Price"]
+  unicode.format_table([heading] + (won + lost).map(row), [:left, :left, :left, :right, :right])
+}
+
+fn in_sentence(keeper: Keeper) -> Text {
+  if keeper == :you { "you" } else { keeper.title }
+}
+
+// Points out a keeper who bid more than any winner did, and still lost.
+fn upset(outcome: Outcome) -> Text {
+  winners = outcome.winners()
+  bids = outcome.verdicts.map(verdict => verdict.bid)
+  largest = bids.max_by(bid => bid.price) else return ""
+  if outcome.has_won(largest.keeper) or winners.any(bid => bid.price == largest.price) { return "" }
+  names = listed(winners.map(bid => in_sentence(bid.keeper)))
+  "Together, {names} beat {in_sentence(largest.keeper)}, {auction.takings(winners)} to {largest.price}!\n"
+}
+
+fn flood(outcome: Outcome) -> Text {
+  if outcome.swimmers.is_empty() { return "" }
+  elephants = outcome.swimmers.flat_map(family => family.elephants)
+  names = listed(elephants.map(elephant => elephant.name))
+  views.paragraph("The water rises, and {names} must swim for it.")
+}
+
+pub fn flight(outcome: Outcome) -> Text {
+  "\n" + lift_off(outcome) + results(outcome) + upset(outcome) + flood(outcome)
+}
+
+// How a rival has changed their mind, or nothing if they haven't.
+pub fn mood(keeper: Keeper, boldness_gained: Int) -> Text? {
+  if boldness_gained == 0 { return none }
+  "{keeper.title} grows {if boldness_gained > 0 { "bolder" } else { "thriftier" }}."
+}
+
+pub fn standings(state: Game) -> Text {
+  var rows: List<List<Text>> = [["Keeper", "Elephants", "Reward", "Purse", "Score"]]
+  for keeper in Keeper.all.sorted_by(keeper => -state.score(keeper)) {
+    rescued = state.won.filter(bid => bid.keeper == keeper).flat_map(bid => bid.group)
+    numbers = [
+      families.head_count(rescued),
+      state.reward(keeper),
+      state.purse(keeper),
+      state.score(keeper),
+    ]
+    rows.push(["{keeper.title}"] + numbers.map(number => "{number}"))
+  }
+
+  unicode.format_table(rows, [:left, :right, :right, :right, :right])
+}
+
+pub fn ending(state: Game) -> Text {
+  leaders =
+    Keeper.all.filter(keeper => Keeper.all.all(other => state.score(other) <= state.score(keeper)))
+  verdict = match leaders {
+    [:you] => "You win! The elephants will never forget."
+    [winner] => "{winner.title} wins."
+    else => "It's a tie between {listed(leaders.map(in_sentence))}."
+  }
+
+  "\n=== The island slips under the waves ===\n{standings(state)}{verdict}\n"
+}

@@ -1,0 +1,58 @@
+import ./samples { small_island }
+
+fn played(bids: [(Keeper, Str, Int)]) -> (Game, Outcome) {
+  var state = Game(small_island())
+  for (keeper, letters, price) in bids { _ = state.place(keeper, letters, price) }
+  outcome = state.fly()
+  (state, outcome)
+}
+
+test "a flight shows the winners, the prices and what each loser needed" {
+  (_, outcome) = played([
+    (:you, "A", 14),
+    (:you, "D", 3),
+    (:zubaida, "AB", 22),
+    (:zubaida, "CD", 18),
+    (:hasan, "B", 9),
+    (:hasan, "D", 2),
+  ])
+  expect flight(outcome).lines()[3..] == [
+    "              (AAAA)(BBBB)",
+    "The roc lifts 8 elephants, 8 of 8 tonnes, for 23 coins.",
+    "      Keeper   Group  Tonnes  Price",
+    "WON   You      A           4     14  13 was enough (worth 20 to you)",
+    "WON   Hasan    B           4      9  8 was enough",
+    "lost  You      D           5      3  needed 24 (worth 24 to you)",
+    "lost  Zubaida  AB          8     22  needed 24",
+    "lost  Zubaida  CD          8     18  needed 24",
+    "Together, you and Hasan beat Zubaida, 23 to 22!",
+    "The water rises, and C0, C1 and C2 must swim for it.",
+  ]
+}
+
+test "it's no upset when the highest bid wins" {
+  (_, outcome) = played([(:you, "A", 5), (:hasan, "C", 9), (:sinbad, "AB", 9)])
+  expect upset(outcome) == ""
+  expect talons(outcome) == "(AAAA)(CCC)."
+}
+
+test "a flight may have no bids" {
+  expect flight(played([]).1).starts_with("\nNobody bids, and the roc flies off empty.\nThe water")
+}
+
+test "the highest purse plus reward wins, and equal scores tie" {
+  expect ending(played([(:you, "A", 21), (:hasan, "C", 6)]).0) == """
+
+    === The island slips under the waves ===
+    Keeper   Elephants  Reward  Purse  Score
+    Hasan            3      16    144    160
+    Zubaida          0       0    150    150
+    Sinbad           0       0    150    150
+    You              4      20    129    149
+    Hasan wins.
+
+    """
+  expect ending(played([(:you, "A", 19)]).0).contains("You win!")
+  expect ending(played([(:you, "A", 10), (:sinbad, "C", 6)]).0)
+    .ends_with("It's a tie between you and Sinbad.\n")
+}
