@@ -2,8 +2,9 @@
 import arrays
 import random { Rng }
 import ./families { Elephant, Family, Tonnes }
+import ./keepers { Keeper }
 
-pub const flight_count = 7
+pub const flight_count = 6
 
 // A family waits on the shore for these flights, counted from 1. Then its ground floods.
 pub data Stay { family: Family, first_flight: Int, last_flight: Int }
@@ -39,7 +40,7 @@ const party_size = 3
 
 fn draw_elephants(edit rng: Rng, elder: Str, edit calf_names: List<Text>) -> List<Elephant> {
   calf_count = rng.below(3)
-  tonnes: Tonnes = if calf_count == 0 { rng.between(2, 5) } else { rng.between(2, 3) }
+  tonnes: Tonnes = if calf_count == 0 { rng.between(2, 5) } else { rng.between(2, 4) }
   var elephants: List<Elephant> = [Elephant { name: elder, tonnes }]
   for _ in 0..calf_count {
     name = calf_names.pop() else panic("there are two names for each elder's calves")
@@ -50,10 +51,12 @@ fn draw_elephants(edit rng: Rng, elder: Str, edit calf_names: List<Text>) -> Lis
 }
 
 // Larger families tend to be worth more, but keepers' tastes differ widely. A worth is even, so
-// that the bonus for kin comes to whole coins. Loners make up for having no kin.
-fn draw_worth(edit rng: Rng, elephants: [Elephant], is_loner: Bool) -> Int {
+// that the bonus for kin comes to whole coins. Loners make up for having no kin, and Hasan for
+// bidding on groups that are mostly too small to have any.
+fn draw_worth(edit rng: Rng, keeper: Keeper, elephants: [Elephant], is_loner: Bool) -> Int {
   size = elephants.sum(elephant => elephant.tonnes) + elephants.size
-  percent = rng.between(40, 260) + if is_loner { 100 } else { 0 }
+  bonus = (if is_loner { 100 } else { 0 }) + (if keeper == :hasan { 50 } else { 0 })
+  percent = rng.between(40, 260) + bonus
   2 * (size * percent).ceil_div(100)
 }
 
@@ -64,13 +67,15 @@ pub fn Island.new(seed: Int) -> Island {
 
   var stays = List<Stay>()
   for party, clan_name in clan_names {
-    first_flight = max(party, 1)  // Two parties are waiting for the first flight.
+    // Two parties come for the first flight, and two for the last, which is worth saving up for.
+    first_flight = party.clamp(1, flight_count)
     has_loner = rng.below(2) == 0
     for place in 0..party_size {
       elder = elders[party * party_size + place]
       is_loner = has_loner and place == party_size - 1
       elephants = draw_elephants(edit rng, elder, edit calf_names)
-      worths: [Int; 4] = arrays.map([0; 4], _ => draw_worth(edit rng, elephants, is_loner))
+      worths: [Int; 4] =
+        arrays.map(Keeper.all, keeper => draw_worth(edit rng, keeper, elephants, is_loner))
       clan: Text? = if is_loner { none } else { clan_name }
       family = Family { letter: Char(elder[0]), elephants, clan, worths }
       last_flight = min(first_flight + rng.between(1, 2), flight_count)

@@ -10,7 +10,7 @@ test "a wrong option is refused" with scenarios {
 
 test "a game ends after its last flight, at quit, or when the input ends" with scenarios {
   scenarios.run(main, autostart: false, () => {
-    for (input, flights) in [("fly\n".repeat(9), 7), ("fly\nquit\nfly\n", 2), ("fly\r\nfly", 3)] {
+    for (input, flights) in [("fly\n".repeat(9), 6), ("fly\nquit\nfly\n", 2), ("fly\r\nfly", 3)] {
       run = run_command("--seed 1", input: input)
       expect run.exit_code == 0 and run.stderr == ""
       expect run.stdout.count("=== Flight") == flights

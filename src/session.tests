@@ -38,7 +38,7 @@ test "each mistake is explained, and changes nothing" {
 
 test "the player's bids are sealed from the rivals" (
   seed: Int,
-  earlier_flights: [Bool; 6],
+  earlier_flights: [Bool; 5],
   coins: u8,
 ) {
   var passing = Session(Island(seed))
