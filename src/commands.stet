@@ -1,7 +1,15 @@
 // Reads a line that the player typed. Families are named by their letters, in capitals.
 import unicode
 
-pub type Command = bid(letters: Text, coins: Int) | drop(letters: Text) | look | fly | help | quit
+pub type Command =
+  | bid(letters: Text, coins: Int)
+  | drop(letters: Text)
+  | worth(letters: Text)
+  | ideas
+  | look
+  | fly
+  | help
+  | quit
 
 pub table Mistake | message: Str {
   unknown         | "I don't know that one. Type help for the commands."
@@ -22,6 +30,8 @@ pub fn parse(line: Str) -> Command? {
       :bid(letters_of(rest[..rest.size - 1]), coins)
     }
     "drop" => :drop(letters_of(rest))
+    "worth" => :worth(letters_of(rest))
+    "ideas" if rest.is_empty() => :ideas
     "look" if rest.is_empty() => :look
     "fly" if rest.is_empty() => :fly
     "help" | "?" => :help

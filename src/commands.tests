@@ -13,6 +13,8 @@ test "a line that only begins like a command doesn't end the bidding" {
 }
 
 expect parse("drop a C") == :drop("AC")
+expect parse("worth ac") == :worth("AC")
+expect parse("ideas") == :ideas
 expect parse("Look") == :look
 expect parse("fly") == :fly
 expect parse("?") == :help

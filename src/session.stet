@@ -15,7 +15,7 @@ pub fn Session.new(take setting: Island) -> Session {
 
 pub fn Session.is_over(self) -> Bool { @has_quit or @state.is_over() }
 
-pub fn Session.opening(self) -> Text { views.help + views.board(@state) }
+pub fn Session.opening(self) -> Text { "{views.story}\n" + views.help + views.board(@state) }
 
 // The rivals bid, and the roc chooses.
 fn Session.hold_auction(edit self) -> Outcome {
@@ -52,6 +52,8 @@ fn Session.obey(edit self, command: Command) -> Text {
       bid = @state.withdraw(:you, letters)
       "You take back your bid for {families.letters(bid.group)}.\n"
     }
+    :worth(letters) => views.appraisal(@state.group(letters), @state.limit())
+    :ideas => views.ideas(@state)
     :look => views.board(@state)
     :fly => @fly()
     :help => views.help

@@ -22,6 +22,22 @@ test "the board shows the shore, the purses and the player's bids" {
     """
 }
 
+test "the player can size up groups before bidding" {
+  var sitting = Session(small_island())
+  expect sitting.respond("worth ba") == "AB: 8 tonnes, worth 45 to you.\n"
+  expect sitting.respond("worth abc")
+    == "ABC: 11 tonnes, worth 61 to you. That's too heavy for this flight.\n"
+  expect sitting.respond("ideas") == """
+    Group  Tonnes  Worth
+    C           3     16
+    A           4     20
+    D           5     24
+    AC          7     36
+    AB          8     45
+
+    """
+}
+
 test "each mistake is explained, and changes nothing" {
   var sitting = Session(small_island())
   expect sitting.respond("bid AE 5") == "Family E isn't on the shore.\n"

@@ -6,10 +6,27 @@ import ./families { Family }
 import ./game { Game, Refusal }
 import ./keepers { Keeper }
 
+pub const story: Text = """
+  The island is flooding, and a roc has come to carry off its elephants. You and
+  three other keepers make sealed bids for room in its talons. The roc takes
+  whichever bids pay the most together and aren't too heavy, so a few small bids
+  can beat a large one.
+
+  Bid on as many groups as you like. At most one of them can win, and you only
+  pay for that one. A family always flies whole, and it's worth {families.kin_bonus_percent}% more for each
+  other family of its clan in your group. Every keeper values them differently.
+
+  Your purse has to last for every flight. At the end, you score what's left in
+  it, plus the worth of the groups that you rescued.
+
+  """
+
 pub const help: Str = """
   Commands:
     bid AB 30   offer 30 coins to fly families A and B together (or just: AB 30)
     drop AB     take that bid back
+    worth AB    show what a group weighs, and what it's worth to you
+    ideas       list your best groups, from light to heavy
     look        show the shore, the purses and your bids
     fly         seal your bids and let the roc choose (with none, you pass)
     help, quit
@@ -58,6 +75,25 @@ pub fn own_bid(bid: Bid) -> Text {
   profit = families.worth(bid.group, :you) - bid.price
   prospect = if profit < 0 { "LOSE {-profit}" } else { "gain {profit}" }
   "You bid {bid.price} for {families.letters(bid.group)}: {measures(bid.group)}, so you'd {prospect}.\n"
+}
+
+pub fn appraisal(group: [Family], limit: Int) -> Text {
+  warning = if families.tonnes(group) > limit { " That's too heavy for this flight." } else { "" }
+  "{families.letters(group)}: {measures(group)}.{warning}\n"
+}
+
+// Each group that's worth more to the player than any other that's as light.
+pub fn ideas(state: Game) -> Text {
+  groups = families.liftable_groups(state.shore(), state.limit())
+  var rows: List<List<Text>> = [["Group", "Tonnes", "Worth"]], best = 0
+  for group in groups.sorted_by(group => (families.tonnes(group), -families.worth(group, :you))) {
+    worth = families.worth(group, :you)
+    if worth <= best { continue }
+    best = worth
+    rows.push([families.letters(group), "{families.tonnes(group)}", "{worth}"])
+  }
+
+  unicode.format_table(rows, [:left, :right, :right])
 }
 
 // All that the player may know before a flight.
