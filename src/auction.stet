@@ -80,10 +80,7 @@ pub fn best_load(bids: [Bid], limit: Size) -> List<Bid> {
   rest = bids[1..]
   without_first = best_load(rest, limit)
   room = limit - first.tonnes()
-  if room < 0 {
-    proof too_heavy_to_matter(bids, limit, without_first)
-    return without_first
-  }
+  if room < 0 { return without_first }
 
   others = companions(first, rest)
   beside_first = best_load(others, room)

@@ -13,9 +13,6 @@ proof fn take_out(load: [Bid], at: Int, bids: [Bid], limit: Int, others: [Bid]) 
   claim can_fly(load.without(at), others, limit - weight(load[at]))
   claim money(load) == load[at].price + money(load.without(at))
   claim weight(load[at]) <= limit
-
-  sum_without(load, at, bid => weight(bid))
-  sum_without(load, at, bid => bid.price)
 }
 
 // A bid can join a load of its companions that leaves room for it.
@@ -24,34 +21,6 @@ proof fn put_in(bid: Bid, load: [Bid], others: [Bid], bids: [Bid], limit: Int) {
   require every other in others { bids.has(other) and can_both_win(bid, other) }
   claim can_fly([bid] + load, bids, limit)
   claim money([bid] + load) == bid.price + money(load)
-}
-
-proof fn pays_no_more(load: [Bid], best: [Bid], bids: [Bid], limit: Int) {
-  require can_fly(load, bids, limit), is_best(best, bids, limit)
-  claim money(load) <= money(best)
-
-  spec other = Load { bids: load }
-  prove can_fly(other.bids, bids, limit)
-}
-
-proof fn skips_first(load: [Bid], bids: [Bid], limit: Int) {
-  require bids.size > 0, can_fly(load, bids, limit), not load.has(bids[0])
-  claim can_fly(load, bids[1..], limit)
-}
-
-proof fn too_heavy_to_matter(bids: [Bid], limit: Int, without_first: [Bid]) {
-  require bids.size > 0, weight(bids[0]) > limit, is_best(without_first, bids[1..], limit)
-  claim is_best(without_first, bids, limit)
-
-  prove every load: Load {
-    if can_fly(load.bids, bids, limit) { money(load.bids) <= money(without_first) }
-  } by {
-    if load.bids.find(bids[0]) is some(at) {
-      take_out(load.bids, at, bids, limit, bids)
-    } else {
-      skips_first(load.bids, bids, limit)
-    }
-  }
 }
 
 // Any load either lacks the first bid, or is that bid and a load of its companions.
@@ -72,19 +41,12 @@ proof fn one_of_two_is_best(
   claim if money(with_first) >= money(without_first) { is_best(with_first, bids, limit) }
 
   put_in(bids[0], beside_first, others, bids, limit)
-  prove can_fly(without_first, bids, limit)
-  prove has_companions(others, bids[0], bids)
   prove every load: Load {
     if can_fly(load.bids, bids, limit) {
       money(load.bids) <= max(money(with_first), money(without_first))
     }
   } by {
-    if load.bids.find(bids[0]) is some(at) {
-      take_out(load.bids, at, bids, limit, others)
-      pays_no_more(load.bids.without(at), beside_first, others, limit - weight(bids[0]))
-    } else {
-      skips_first(load.bids, bids, limit)
-    }
+    if load.bids.find(bids[0]) is some(at) { take_out(load.bids, at, bids, limit, others) }
   }
 }
 
@@ -111,12 +73,8 @@ proof fn wins_above_the_tie(
 
   if winners.find(offer) is some(at) {
     take_out(winners, at, bids, limit, others)
-    pays_no_more(winners.without(at), beside_offer, others, limit - weight(offer))
-    pays_no_more(without_offer, winners, bids, limit)
   } else {
     put_in(offer, beside_offer, others, bids, limit)
-    pays_no_more([offer] + beside_offer, winners, bids, limit)
-    pays_no_more(winners, without_offer, competing, limit)
   }
 }
 
@@ -144,12 +102,6 @@ proof fn any_price_but_the_tie(
       winners.has(offer) == (price > tying_price)
     }
   } by {
-    prove changed.has(offer)
-    prove weight(offer) == weight(bid)
-    prove every other in changed { other == offer or competing.has(other) }
-    prove every other in competing { changed.has(other) }
-    prove every other in others { changed.has(other) and can_both_win(offer, other) }
-    prove has_companions(others, offer, changed)
     wins_above_the_tie(offer, changed, limit, competing, others, without_bid, beside_bid, winners)
   }
 }
