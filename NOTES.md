@@ -11,3 +11,17 @@
 4. No purse goes below zero. Winners pay what they bid, and losers pay nothing.
 5. The price that I'm told I needed would have won, and a coin less wouldn't have.
 6. My bids are sealed: no rival sees them before the roc has chosen.
+
+## Other rules
+- If two loads pay the same, the one with more elephants flies. If that's equal too, the one with the earliest bid that the other lacks does. The player bids first, and then Zubaida, Hasan and Sinbad.
+- A price is a whole number of coins, from 1 to the keeper's purse. Each alternative may be for the whole purse, since only one can win.
+- A second bid on a group replaces the first, and counts as the later bid. Bids don't carry over to the next flight.
+- A bid on a group that's too heavy for this flight is refused. Letters may be in any order or case, and a repeated one counts once.
+- A keeper's own alternatives compete too, so "needed" includes outbidding them. It may be more than the keeper's purse.
+- A flight's report shows all of the player's bids, and all those of each rival who lost. Of a rival who won, it shows just the winning bid.
+- What a rescue is worth is paid at the end of the game, so it can't be bid. Equal scores tie.
+- A family waits for two or three flights, or until the last one, and then swims off. That costs nobody anything.
+- The roc lifts 9 to 13 tonnes. Six families arrive for the first flight and for the last, and three for each of the others.
+- Each keeper has a private worth for each family. Loners tend to be worth more, and so does every family to Hasan.
+- A rival makes up to three bids that don't overlap, at 30% to 90% of their worth, or its whole purse if that's less.
+- `quit` or the end of the input stops the game, and shows the scores so far without a winner. Bids that haven't flown are dropped.

@@ -1,3 +1,37 @@
 # Bidding for the Roc
 
-A terminal auction game. SPEC.md describes it.
+A roc is airlifting elephants off a flooding island, and you're bidding against three computer keepers for room in its talons. It's a terminal game of six flights, which reads and prints whole lines.
+
+    stet build
+    tmp/main             # a random island
+    tmp/main --seed 3    # the same island every time
+
+## Playing
+Bid on as many groups of families as you like, and then type `fly`. The roc takes the bids that pay the most together within its weight limit, at most one for each keeper. On island 3, `bid AB 30`, `bid F 15` and `fly` give:
+
+             \\\\\\\\\_(o>_/////////
+                       / \
+                (FFFF)(BBBBBCCC)
+    The roc lifts 7 elephants, 12 of 12 tonnes, for 71 coins.
+          Keeper   Group  Tonnes  Price
+    WON   Hasan    F           4     17  16 was enough
+    WON   Sinbad   BC          8     54  47 was enough
+    lost  You      AB          8     30  needed 54 (worth 66 to you)
+    lost  You      F           4     15  needed 17 (worth 12 to you)
+    lost  Zubaida  AEF        11     64  needed 72
+    lost  Zubaida  BC          8     19  needed 54
+    lost  Zubaida  D           5     11  needed 35
+    Together, Hasan and Sinbad beat Zubaida, 71 to 64!
+
+- A family is worth 50% more for each other family of its clan in the same group. `worth AB` sizes up a group, `ideas` lists your best ones, and `help` has the other commands.
+- Everyone has 150 coins for the whole game, and a winner pays what they bid. Your score is what's left, plus what the groups that you rescued are worth to you.
+- Zubaida bids on large groups, Hasan on small ones, and Sinbad in between. They bid more after losing, and less after overpaying.
+
+## What's proved
+- The accepted bids are whole bids that were placed, and the roc can lift them. No other such choice pays more.
+- A keeper wins at most one group on a flight.
+- No family flies twice, on one flight or across the game. That each elephant is in just one family is only tested.
+- A purse is 150 coins less its keeper's winning bids, and never goes below zero.
+- The price that a bid "needed", or that "was enough", is exact. With the other bids unchanged, it wins at that price or more, and loses at any less.
+
+These are about the numbers that the game works out. Printing them is only tested, and so are reading commands, accepting every legal bid, breaking ties, worths and scores, and the rivals' play, including that your bids don't affect theirs on the same flight. That a rival's bid is legal is checked each time that one is placed.
