@@ -1,5 +1,4 @@
 // Makes up an island from a seed: its families, when each is on the shore, and the roc's strength.
-import arrays
 import random { Rng }
 import ./families { Elephant, Family, Tonnes }
 import ./keepers { Keeper }
@@ -74,8 +73,11 @@ pub fn Island.new(seed: Int) -> Island {
       elder = elders[party * party_size + place]
       is_loner = has_loner and place == party_size - 1
       elephants = draw_elephants(edit rng, elder, edit calf_names)
-      worths: [Int; 4] =
-        arrays.map(Keeper.all, keeper => draw_worth(edit rng, keeper, elephants, is_loner))
+      var worths = [0; 4]
+      for keeper in Keeper.all {
+        worths[Int(keeper)] = draw_worth(edit rng, keeper, elephants, is_loner)
+      }
+
       clan: Text? = if is_loner { none } else { clan_name }
       family = Family { letter: Char(elder[0]), elephants, clan, worths }
       last_flight = min(first_flight + rng.between(1, 2), flight_count)
