@@ -43,6 +43,33 @@ pub spec fn is_best(load: [Bid], bids: [Bid], limit: Int) -> Bool {
   }
 }
 
+pub spec fn heads(load: [Bid]) -> Int {
+  load.sum(bid => bid.group.sum(family => family.elephants.size))
+}
+
+// The earliest bid that's in just one of the two loads is in `load`, or else there's no such bid.
+pub spec fn is_ahead(load: [Bid], other: [Bid], bids: [Bid]) -> Bool {
+  first = bids.first() else return true
+  if load.has(first) == other.has(first) {
+    is_ahead(load, other, bids[1..])
+  } else {
+    load.has(first)
+  }
+}
+
+pub spec fn wins_the_tie(load: [Bid], other: [Bid], bids: [Bid]) -> Bool {
+  heads(load) > heads(other) or (heads(load) == heads(other) and is_ahead(load, other, bids))
+}
+
+// The roc's whole rule: no load pays more, and this one wins the tie with any that pays as much.
+pub spec fn is_chosen(load: [Bid], bids: [Bid], limit: Int) -> Bool {
+  is_best(load, bids, limit) and every other: Load {
+    if can_fly(other.bids, bids, limit) and money(other.bids) == money(load) {
+      wins_the_tie(load, other.bids, bids)
+    }
+  }
+}
+
 pub fn Bid.tonnes(self) -> Int {
   claim result == weight(self)
 
@@ -55,7 +82,11 @@ pub fn takings(load: [Bid]) -> Int {
   load.sum(bid => bid.price)
 }
 
-fn head_count(load: [Bid]) -> Int { load.sum(bid => families.head_count(bid.group)) }
+fn head_count(load: [Bid]) -> Int {
+  claim result == heads(load)
+
+  load.sum(bid => families.head_count(bid.group))
+}
 
 // The bids that could win together with this one, if weight were no object.
 fn companions(bid: Bid, bids: [Bid]) -> List<Bid> {
@@ -64,6 +95,7 @@ fn companions(bid: Bid, bids: [Bid]) -> List<Bid> {
     if can_both_win(bid, other) { result.has(other) }
   }
 
+  claim result == bids.filter(other => can_both_win(bid, other))
   claim result.size <= bids.size
 
   bids.filter(other => {
@@ -74,21 +106,32 @@ fn companions(bid: Bid, bids: [Bid]) -> List<Bid> {
 // Returns the winning bids. Of loads that pay the same, the one with more elephants wins, and then
 // the one with the earliest bid that the other lacks.
 pub fn best_load(bids: [Bid], limit: Size) -> List<Bid> {
-  claim is_best(result, bids, limit)
+  claim is_chosen(result, bids, limit)
 
   first = bids.first() else return []
   rest = bids[1..]
   without_first = best_load(rest, limit)
   room = limit - first.tonnes()
-  if room < 0 { return without_first }
+  if room < 0 {
+    proof too_heavy_to_matter(bids, limit, without_first)
+    return without_first
+  }
 
   others = companions(first, rest)
   beside_first = best_load(others, room)
-  proof one_of_two_is_best(bids, limit, others, without_first, beside_first)
+  proof one_of_two_is_chosen(bids, limit, others, without_first, beside_first)
   with_first = [first] + beside_first
   is_worse = (takings(with_first), head_count(with_first))
     < (takings(without_first), head_count(without_first))
   if is_worse { without_first } else { with_first }
+}
+
+// The rules for ties leave nothing to chance: they never allow two different sets of winners.
+pub proof fn only_one_load_is_chosen(a: Load, b: Load, bids: [Bid], limit: Int) {
+  require is_chosen(a.bids, bids, limit), is_chosen(b.bids, bids, limit)
+  claim every bid: Bid { a.bids.has(bid) == b.bids.has(bid) }
+
+  both_ahead(a.bids, b.bids, bids)
 }
 
 pub fn Bid.is_same_request(self, other: Bid) -> Bool {

@@ -169,9 +169,9 @@ pub fn Game.fly(edit self) -> Outcome {
   require not @is_over()
   spec earlier = (old @won).size
 
-  // Past flights stand, and what's added to them is the best-paying load that the roc can lift.
+  // Past flights stand, and what's added to them is the load that the roc's rule chooses.
   claim (old @won).is_prefix_of(@won)
-  claim auction.is_best(@won[earlier..], old @bids, (old @island).lifts[old @flights_flown])
+  claim auction.is_chosen(@won[earlier..], old @bids, (old @island).lifts[old @flights_flown])
 
   // Every bid gets a verdict, which says whether it flew and what it needed.
   claim result.verdicts.size == (old @bids).size

@@ -12,6 +12,7 @@ proof fn take_out(load: [Bid], at: Int, bids: [Bid], limit: Int, others: [Bid]) 
   require 0 <= at < load.size, can_fly(load, bids, limit), has_companions(others, load[at], bids)
   claim can_fly(load.without(at), others, limit - weight(load[at]))
   claim money(load) == load[at].price + money(load.without(at))
+  claim heads(load) == heads([load[at]]) + heads(load.without(at))
   claim weight(load[at]) <= limit
 }
 
@@ -47,6 +48,119 @@ proof fn one_of_two_is_best(
     }
   } by {
     if load.bids.find(bids[0]) is some(at) { take_out(load.bids, at, bids, limit, others) }
+  }
+}
+
+// Two loads that share a bid are in the same order as what's beside it in each.
+proof fn ahead_beside(
+  bid: Bid,
+  load: [Bid],
+  other: [Bid],
+  beside_load: [Bid],
+  beside_other: [Bid],
+  bids: [Bid],
+) {
+  require every later in bids {
+    if can_both_win(bid, later) {
+      load.has(later) == beside_load.has(later) and other.has(later) == beside_other.has(later)
+    } else {
+      load.has(later) == other.has(later)
+    }
+  }
+
+  claim is_ahead(load, other, bids)
+    == is_ahead(beside_load, beside_other, bids.filter(later => can_both_win(bid, later)))
+
+  if bids.size > 0 {
+    ahead_beside(bid, load, other, beside_load, beside_other, bids[1..])
+    filter_join([bids[0]], bids[1..], later => can_both_win(bid, later))
+  }
+}
+
+proof fn both_ahead(a: [Bid], b: [Bid], bids: [Bid]) {
+  require is_ahead(a, b, bids), is_ahead(b, a, bids)
+  claim every bid in bids { a.has(bid) == b.has(bid) }
+}
+
+// Of the loads that have the first bid, none beats the one with its chosen companions.
+proof fn chosen_beside_first(
+  bids: [Bid],
+  limit: Int,
+  others: [Bid],
+  beside_first: [Bid],
+  load: [Bid],
+  at: Int,
+) {
+  require bids.size > 0, others == bids[1..].filter(other => can_both_win(bids[0], other))
+  require is_chosen(beside_first, others, limit - weight(bids[0]))
+  require can_fly(load, bids, limit), 0 <= at < load.size, load[at] == bids[0]
+
+  spec with_first = [bids[0]] + beside_first
+  claim money(load) <= money(with_first)
+  claim if money(load) == money(with_first) { wins_the_tie(with_first, load, bids) }
+
+  take_out(load, at, bids, limit, others)
+  spec rest = Load { bids: load.without(at) }
+  prove money(rest.bids) <= money(beside_first)
+  prove if money(rest.bids) == money(beside_first) { wins_the_tie(beside_first, rest.bids, others) }
+  prove heads(with_first) == heads([bids[0]]) + heads(beside_first)
+  ahead_beside(bids[0], with_first, load, beside_first, rest.bids, bids[1..])
+}
+
+// Of the loads that lack the first bid, none beats the one that's chosen from the later bids.
+proof fn chosen_without_first(bids: [Bid], limit: Int, without_first: [Bid], load: [Bid]) {
+  require bids.size > 0, is_chosen(without_first, bids[1..], limit)
+  require can_fly(load, bids, limit), not load.has(bids[0])
+  claim money(load) <= money(without_first)
+  claim if money(load) == money(without_first) { wins_the_tie(without_first, load, bids) }
+
+  spec rest = Load { bids: load }
+  prove can_fly(rest.bids, bids[1..], limit)
+}
+
+proof fn too_heavy_to_matter(bids: [Bid], limit: Int, without_first: [Bid]) {
+  require bids.size > 0, weight(bids[0]) > limit, is_chosen(without_first, bids[1..], limit)
+  claim is_chosen(without_first, bids, limit)
+
+  prove every load: Load {
+    if can_fly(load.bids, bids, limit) {
+      money(load.bids) <= money(without_first)
+        and (money(load.bids) < money(without_first)
+          or wins_the_tie(without_first, load.bids, bids))
+    }
+  } by {
+    chosen_without_first(bids, limit, without_first, load.bids)
+  }
+}
+
+proof fn one_of_two_is_chosen(
+  bids: [Bid],
+  limit: Int,
+  others: [Bid],
+  without_first: [Bid],
+  beside_first: [Bid],
+) {
+  require bids.size > 0, others == bids[1..].filter(other => can_both_win(bids[0], other))
+  require is_chosen(without_first, bids[1..], limit)
+  require is_chosen(beside_first, others, limit - weight(bids[0]))
+
+  spec with_first = [bids[0]] + beside_first
+  spec is_worse = money(with_first) < money(without_first)
+    or (money(with_first) == money(without_first) and heads(with_first) < heads(without_first))
+  spec winners = if is_worse { without_first } else { with_first }
+  claim is_chosen(winners, bids, limit)
+
+  one_of_two_is_best(bids, limit, others, without_first, beside_first)
+  prove every load: Load {
+    if can_fly(load.bids, bids, limit) and money(load.bids) == money(winners) {
+      wins_the_tie(winners, load.bids, bids)
+    }
+  } by {
+    if load.bids.find(bids[0]) is some(at) {
+      chosen_beside_first(bids, limit, others, beside_first, load.bids, at)
+    } else {
+      chosen_without_first(bids, limit, without_first, load.bids)
+    }
   }
 }
 
