@@ -33,6 +33,6 @@ Bid on as many groups of families as you like, and then type `fly`. The roc take
 - A keeper wins at most one group on a flight.
 - No family flies twice, on one flight or across the game. That each elephant is in just one family is only tested.
 - A purse is 150 coins less its keeper's winning bids, and never goes below zero.
-- The price that a bid "needed", or that "was enough", is exact. With the other bids unchanged, it wins at that price or more, and loses at any less. The small step that puts the other price in and runs the auction again is part of that claim, and is only tested.
+- The price that a bid "needed", or that "was enough", is exact. With the other bids unchanged, the rules above take it at that price or more, and leave it at any less, ties included.
 
 These are about the numbers that the game works out. Printing them is only tested, and so are reading commands, accepting every legal bid, worths and scores, and the rivals' play, including that your bids don't affect theirs on the same flight. That a rival's bid is legal is checked each time that one is placed.

@@ -138,11 +138,24 @@ pub fn Bid.is_same_request(self, other: Bid) -> Bool {
   @keeper == other.keeper and @group == other.group
 }
 
-spec fn with_offer(bids: [Bid], offer: Bid) -> [Bid] {
+// The same bids in the same order, but with this offer in place of its keeper's bid for its group.
+pub spec fn with_offer(bids: [Bid], offer: Bid) -> [Bid] {
   bids.map(bid => if bid.keeper == offer.keeper and bid.group == offer.group { offer } else { bid })
 }
 
-// The same bids in the same order, but with another price on this keeper's bid for this group.
+// With the other bids unchanged, the roc's rule takes this bid at `needed` or more, and never at
+// less.
+pub spec fn is_needed_price(needed: Int, bid: Bid, bids: [Bid], limit: Int) -> Bool {
+  every price: Price {
+    every winners: Load {
+      offer = Bid { ..bid, price }
+      if is_chosen(winners.bids, with_offer(bids, offer), limit) {
+        winners.bids.has(offer) == (price >= needed)
+      }
+    }
+  }
+}
+
 fn repriced(bids: [Bid], offer: Bid) -> List<Bid> {
   claim result == with_offer(bids, offer)
 
@@ -151,13 +164,29 @@ fn repriced(bids: [Bid], offer: Bid) -> List<Bid> {
 
 // Runs the auction again, with this one bid at another price.
 pub fn would_win(bid: Bid, price: Price, bids: [Bid], limit: Size) -> Bool {
+  spec changed = with_offer(bids, Bid { ..bid, price })
+  claim any winners: Load { is_chosen(winners.bids, changed, limit) }
+  claim every winners: Load {
+    if is_chosen(winners.bids, changed, limit) { result == winners.bids.has(Bid { ..bid, price }) }
+  }
+
   offer = Bid { ..bid, price }
-  best_load(repriced(bids, offer), limit).has(offer)
+  load = best_load(repriced(bids, offer), limit)
+  spec chosen = Load { bids: load }
+  prove is_chosen(chosen.bids, changed, limit)
+  prove every winners: Load {
+    if is_chosen(winners.bids, changed, limit) { load.has(offer) == winners.bids.has(offer) }
+  } by {
+    only_one_load_is_chosen(chosen, winners, changed, limit)
+  }
+
+  load.has(offer)
 }
 
 // The least that this bid could have offered and won, had every other bid stayed as it was.
 pub fn least_winning_price(bid: Bid, bids: [Bid], limit: Size) -> Price {
   require bids.has(bid), bid.tonnes() <= limit
+  claim is_needed_price(result, bid, bids, limit)
   claim every price: Price {
     if would_win(bid, price, bids, limit) returns wins { wins == (price >= result) }
   }
@@ -168,8 +197,11 @@ pub fn least_winning_price(bid: Bid, bids: [Bid], limit: Size) -> Price {
   beside_bid = best_load(others, limit - bid.tonnes())
   tying_price = takings(without_bid) - takings(beside_bid)
   prove every price: Price {
-    if would_win(bid, price, bids, limit) returns wins {
-      price == tying_price or wins == (price > tying_price)
+    every winners: Load {
+      offer = Bid { ..bid, price }
+      if is_chosen(winners.bids, with_offer(bids, offer), limit) and price != tying_price {
+        winners.bids.has(offer) == (price > tying_price)
+      }
     }
   } by {
     any_price_but_the_tie(bid, price, bids, limit, competing, others, without_bid, beside_bid)

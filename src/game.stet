@@ -178,7 +178,7 @@ pub fn Game.fly(edit self) -> Outcome {
   claim every at, verdict in result.verdicts {
     verdict.bid == (old @bids)[at]
       and verdict.has_won == @won[earlier..].has(verdict.bid)
-      and verdict.needed == auction.least_winning_price(verdict.bid, old @bids, result.limit)
+      and auction.is_needed_price(verdict.needed, verdict.bid, old @bids, result.limit)
   }
 
   claim result.limit == (old @island).lifts[old @flights_flown]

@@ -211,11 +211,13 @@ proof fn any_price_but_the_tie(
   spec offer = Bid { ..bid, price }
   spec changed = with_offer(bids, offer)
   spec tying_price = money(without_bid) - money(beside_bid)
-  claim every winners: List<Bid> {
-    if is_best(winners, changed, limit) and price != tying_price {
-      winners.has(offer) == (price > tying_price)
+  claim every winners: Load {
+    if is_best(winners.bids, changed, limit) and price != tying_price {
+      winners.bids.has(offer) == (price > tying_price)
     }
   } by {
-    wins_above_the_tie(offer, changed, limit, competing, others, without_bid, beside_bid, winners)
+    wins_above_the_tie(
+      offer, changed, limit, competing, others, without_bid, beside_bid, winners.bids,
+    )
   }
 }
