@@ -28,6 +28,7 @@ Bid on as many groups of families as you like, and then type `fly`. The roc take
 - Zubaida bids on large groups, Hasan on small ones, and Sinbad in between. They bid more after losing, and less after overpaying.
 
 ## What's proved
+- A bid is taken if, and only if, its families are on the shore, the roc can lift them, and its price is from 1 to the keeper's purse. It's for just the families that were named, and it goes after the other bids, which stay as they were, except that it replaces the keeper's earlier bid on that group. Dropping a bid removes that one alone. A refusal changes nothing.
 - The accepted bids are whole bids that were placed, and the roc can lift them. No other such choice pays more.
 - Of loads that pay the same, the one with more elephants flies, and then the one with the earliest bid that the other lacks. That always leaves just one set of winners.
 - A keeper wins at most one group on a flight.
@@ -35,4 +36,4 @@ Bid on as many groups of families as you like, and then type `fly`. The roc take
 - A purse is 150 coins less its keeper's winning bids, and never goes below zero.
 - The price that a bid "needed", or that "was enough", is exact. With the other bids unchanged, the rules above take it at that price or more, and leave it at any less, ties included.
 
-These are about the numbers that the game works out. Printing them is only tested, and so are reading commands, accepting every legal bid, worths and scores, and the rivals' play, including that your bids don't affect theirs on the same flight. That a rival's bid is legal is checked each time that one is placed.
+These are about the numbers that the game works out. Printing them is only tested, and so are reading commands, which reason a refusal gives, worths and scores, and the rivals' play, including that your bids don't affect theirs on the same flight. That a rival's bid is legal is checked each time that one is placed.

@@ -1,7 +1,7 @@
 // The state of a game, and the only ways to change it: placing a bid, dropping one, and flying.
 import ./auction { Bid, Price }
 import ./families { Family }
-import ./island { Island }
+import ./island { Island, Stay }
 import ./keepers { Keeper }
 
 pub const starting_purse = 150
@@ -19,6 +19,10 @@ pub type Game {
   claim every bid in @won { has_no_repeats(bid.group) }
   // So any bid that's been placed has to be one that could win without breaking those rules.
   claim every bid in @bids { is_safe_to_accept(bid, @won) }
+  // A keeper has one price for a group.
+  claim every i, a in @bids {
+    every j, b in @bids { i == j or a.keeper != b.keeper or a.group != b.group }
+  }
 
 pub spec fn spent(won: [Bid], keeper: Keeper) -> Int {
   won.sum(bid => if bid.keeper == keeper { bid.price } else { 0 })
@@ -90,8 +94,31 @@ pub fn Game.reward(self, keeper: Keeper) -> Int {
 
 pub fn Game.score(self, keeper: Keeper) -> Int { @purse(keeper) + @reward(keeper) }
 
+// The family has arrived, its ground hasn't flooded, and it hasn't flown.
+pub spec fn Game.is_waiting(self, stay: Stay) -> Bool {
+  stay.first_flight <= @flights_flown + 1 <= stay.last_flight
+    and every bid in @won { not bid.group.has(stay.family) }
+}
+
+pub spec fn Game.waiting(self) -> [Family] {
+  @island.stays.filter(stay => @is_waiting(stay)).map(stay => stay.family)
+}
+
+// The waiting families that have these letters.
+pub spec fn Game.named(self, letters: Str) -> [Family] {
+  @waiting().filter(family => letters.chars.remaining().has(family.letter))
+}
+
+// There's at least one letter, and each is a waiting family's.
+pub spec fn Game.is_a_group(self, letters: Str) -> Bool {
+  letters.chars.remaining().size > 0 and every letter in letters.chars.remaining() {
+    any family in @waiting() { family.letter == letter }
+  }
+}
+
 // The families that can be bid on for the coming flight.
 pub fn Game.shore(self) -> List<Family> {
+  claim result == @waiting()
   claim has_no_repeats(result)
   claim every family in result {
     every bid in @won { not bid.group.has(family) }
@@ -104,6 +131,8 @@ pub fn Game.shore(self) -> List<Family> {
     }
 
     invariant has_no_repeats(shore)
+    invariant shore
+      == @island.stays[..at].filter(earlier => @is_waiting(earlier)).map(earlier => earlier.family)
 
     is_due = stay.first_flight <= @flight() <= stay.last_flight
     if is_due and not @won.any(bid => bid.group.has(stay.family)) { shore.push(stay.family) }
@@ -118,6 +147,8 @@ pub fn Game.is_last_chance(self, family: Family) -> Bool {
 
 // The families on the shore that have these letters, whatever order the letters are in.
 pub fn Game.group(self, letters: Str) -> List<Family> {
+  claim succeeds == @is_a_group(letters)
+  claim if succeeds { result == @named(letters) }
   claim if succeeds { has_no_repeats(result) }
   claim if succeeds {
     every family in result {
@@ -135,14 +166,31 @@ pub fn Game.group(self, letters: Str) -> List<Family> {
   shore.filter(family => wanted.has(family.letter))
 }
 
+// All of the bids, in order, but any that this keeper has made for this group.
+pub spec fn other_bids(bids: [Bid], keeper: Keeper, group: [Family]) -> [Bid] {
+  bids.filter(bid => not (bid.keeper == keeper and bid.group == group))
+}
+
 // Adds an alternative to the keeper's bids. It replaces any bid of theirs on the same group.
 pub fn Game.place(edit self, keeper: Keeper, letters: Str, coins: Int) -> Bid {
   require not @is_over()
-  claim if fails { identical(self, old self) }
-  claim @won == old @won
+  spec named = (old self).named(letters)
+
+  // Every legal bid is taken, and no other.
+  claim succeeds
+    == ((old self).is_a_group(letters)
+      and named.sum(family => family.elephants.sum(elephant => elephant.tonnes))
+        <= (old @island).lifts[old @flights_flown]
+      and 1 <= coins <= starting_purse - spent(old @won, keeper))
+
+  // It's the bid that was asked for, it comes last, and the others stay as they were.
   claim if succeeds {
-    @bids.has(result) and result.keeper == keeper and result.price == coins
+    result.keeper == keeper and result.group == named and result.price == coins
   }
+
+  claim if succeeds { @bids == other_bids(old @bids, keeper, named) + [result] }
+  claim identical(self, Game { ..old self, bids: @bids })
+  claim if fails { identical(self, old self) }
 
   group = @group(letters)
   tonnes = families.tonnes(group)
@@ -156,7 +204,19 @@ pub fn Game.place(edit self, keeper: Keeper, letters: Str, coins: Int) -> Bid {
 }
 
 pub fn Game.withdraw(edit self, keeper: Keeper, letters: Str) -> Bid {
-  claim @won == old @won
+  spec named = (old self).named(letters)
+  claim succeeds
+    == ((old self).is_a_group(letters)
+      and any bid in old @bids { bid.keeper == keeper and bid.group == named })
+
+  // The bid that was named goes, and the others stay as they were.
+  claim if succeeds {
+    (old @bids).has(result) and result.keeper == keeper and result.group == named
+  }
+
+  claim if succeeds { @bids == other_bids(old @bids, keeper, named) }
+  claim identical(self, Game { ..old self, bids: @bids })
+  claim if fails { identical(self, old self) }
 
   group = @group(letters)
   at = @bids.find_where(bid => bid.keeper == keeper and bid.group == group)
