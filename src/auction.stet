@@ -162,6 +162,26 @@ fn repriced(bids: [Bid], offer: Bid) -> List<Bid> {
   bids.map(bid => if bid.is_same_request(offer) { offer } else { bid })
 }
 
+// The needed price agrees with how the bid really did.
+pub proof fn own_price_is_judged_alike(
+  needed: Int,
+  bid: Bid,
+  bids: [Bid],
+  limit: Int,
+  winners: [Bid],
+) {
+  require is_needed_price(needed, bid, bids, limit), is_chosen(winners, bids, limit)
+  require every other in bids {
+    other == bid or other.keeper != bid.keeper or other.group != bid.group
+  }
+
+  claim winners.has(bid) == (bid.price >= needed)
+
+  spec load = Load { bids: winners }
+  prove with_offer(bids, Bid { ..bid, price: bid.price }) == bids
+  prove is_chosen(load.bids, with_offer(bids, Bid { ..bid, price: bid.price }), limit)
+}
+
 // Runs the auction again, with this one bid at another price.
 pub fn would_win(bid: Bid, price: Price, bids: [Bid], limit: Size) -> Bool {
   spec changed = with_offer(bids, Bid { ..bid, price })

@@ -19,9 +19,20 @@ pub type Game {
   claim every bid in @won { has_no_repeats(bid.group) }
   // So any bid that's been placed has to be one that could win without breaking those rules.
   claim every bid in @bids { is_safe_to_accept(bid, @won) }
+  // Bids are only for a flight that's still to come, and each could fly on it alone.
+  claim @flights_flown <= @island.lifts.size
+  claim every bid in @bids {
+    @island.lifts.get(@flights_flown) is some(limit) and auction.weight(bid) <= limit
+  }
   // A keeper has one price for a group.
   claim every i, a in @bids {
     every j, b in @bids { i == j or a.keeper != b.keeper or a.group != b.group }
+  }
+  // Nothing changes the island, or a flight that has flown.
+  claim every method {
+    @island == old @island
+      and (old @won).is_prefix_of(@won)
+      and @flights_flown >= old @flights_flown
   }
 
 pub spec fn spent(won: [Bid], keeper: Keeper) -> Int {
@@ -243,10 +254,29 @@ pub fn Game.fly(edit self) -> Outcome {
 
   claim result.limit == (old @island).lifts[old @flights_flown]
 
+  // No loser is told that they bid enough, and no winner that they bid too little.
+  claim every verdict in result.verdicts {
+    verdict.has_won == (verdict.bid.price >= verdict.needed)
+  }
+
+  // Those who swim are just the families whose last flight this was, and who weren't on it.
+  claim every family: Family {
+    result.swimmers.has(family) == any stay in @island.stays {
+      stay.family == family
+        and (old self).is_waiting(stay)
+        and stay.last_flight == @flights_flown
+        and every bid in @won { not bid.group.has(family) }
+    }
+  }
+
+  // The next flight is from the same island, and begins with no bids.
+  claim @flights_flown == old @flights_flown + 1 and @bids.is_empty() and @island == old @island
+
   limit = @limit()
   winners = auction.best_load(@bids, limit)
   verdicts = @bids.map(bid => {
     needed = auction.least_winning_price(bid, @bids, limit)
+    proof auction.own_price_is_judged_alike(needed, bid, @bids, limit, winners)
     Verdict { bid, has_won: winners.has(bid), needed }
   })
 
