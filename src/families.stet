@@ -13,6 +13,13 @@ pub data Family {
   worths: [Int; 4],  // What each keeper gets for rescuing this family alone.
 }
 
+// How many of the elephants have this name. An elephant is known by its name.
+pub spec fn namesakes(elephants: [Elephant], name: Text) -> Int {
+  claim result >= 0
+
+  elephants.count(elephant => elephant.name == name)
+}
+
 // A family is worth this much more for each of its kin in the same group.
 pub const kin_bonus_percent = 50
 

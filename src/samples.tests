@@ -17,5 +17,5 @@ pub fn small_island() -> Island {
     Stay { family: family('D', 5, 24), first_flight: 1, last_flight: 2 },
     Stay { family: family('E', 2, 8), first_flight: 2, last_flight: 2 },
   ]
-  Island { stays, lifts: [8, 8] }
+  Island.of(stays, [8, 8])
 }
