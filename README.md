@@ -32,7 +32,7 @@ Bid on as many groups of families as you like, and then type `fly`. The roc take
 - The accepted bids are whole bids that were placed, and the roc can lift them. No other such choice pays more.
 - Of loads that pay the same, the one with more elephants flies, and then the one with the earliest bid that the other lacks. That always leaves just one set of winners.
 - A keeper wins at most one group on a flight.
-- No family flies twice, on one flight or across the game. On every island, each elephant is in just one family.
+- No elephant flies twice, on one flight or across the game, and none flies without its whole family. An elephant is known by its name, and no seed makes an island that has a name twice.
 - A purse is 150 coins less its keeper's winning bids, and never goes below zero.
 - The price that a bid "needed", or that "was enough", is exact. With the other bids unchanged, the rules above take it at that price or more, and leave it at any less, ties included. No loser is told that they bid enough.
 - Each auction moves the game on by one flight and clears the bids, and nothing changes a past flight. A family is on the shore from its first flight to its last, unless it has flown, and swims off just when it's left behind by its last.

@@ -1,4 +1,6 @@
 // The state of a game, and the only ways to change it: placing a bid, dropping one, and flying.
+part proofs/game
+
 import ./auction { Bid, Price }
 import ./families { Family }
 import ./island { Island, Stay }
@@ -17,6 +19,9 @@ pub type Game {
   // No family flies twice, whether in two groups or in one.
   claim are_apart(@won)
   claim every bid in @won { has_no_repeats(bid.group) }
+  // No family is split or made up: each one that's bid on or flown is the island's, and is whole.
+  claim every bid in @won { @island.has_families(bid.group) }
+  claim every bid in @bids { @island.has_families(bid.group) }
   // So any bid that's been placed has to be one that could win without breaking those rules.
   claim every bid in @bids { is_safe_to_accept(bid, @won) }
   // Bids are only for a flight that's still to come, and each could fly on it alone.
@@ -53,6 +58,21 @@ pub spec fn is_safe_to_accept(bid: Bid, won: [Bid]) -> Bool {
   spent(won, bid.keeper) + bid.price <= starting_purse
     and has_no_repeats(bid.group)
     and every earlier in won { not auction.share_a_family(bid, earlier) }
+}
+
+// No elephant flies twice, in any game, whether on one flight or on two.
+pub proof fn no_elephant_flies_twice(state: Game, name: Text) {
+  claim state.won.sum(bid => bid.group.sum(family => families.namesakes(family.elephants, name)))
+    <= 1
+
+  is_in_one_family(state.island, name)
+  prove every bid in state.won {
+    bid.group.sum(family => families.namesakes(family.elephants, name)) <= 1
+  } by {
+    is_in_a_group_once(bid.group, state.island, name)
+  }
+
+  at_most_one(state.won, bid => bid.group.sum(family => families.namesakes(family.elephants, name)))
 }
 
 pub type Refusal =
@@ -292,18 +312,4 @@ pub fn Game.fly(edit self) -> Outcome {
   @bids.clear()
   @flights_flown += 1
   Outcome { verdicts, limit, swimmers }
-}
-
-// Together, a keeper's alternatives may be more than their purse. That's safe as only one can win.
-proof fn pays_at_most_once(load: [Bid], keeper: Keeper, purse: Int) {
-  require every i, a in load {
-    every j, b in load { i == j or a.keeper != b.keeper }
-  }
-
-  require purse >= 0,
-    every bid in load {
-      if bid.keeper == keeper { bid.price <= purse }
-    }
-
-  claim spent(load, keeper) <= purse
 }

@@ -22,6 +22,12 @@ pub spec fn appearances(stays: [Stay], name: Text) -> Int {
   stays.sum(stay => families.namesakes(stay.family.elephants, name))
 }
 
+pub spec fn Island.has_families(self, group: [Family]) -> Bool {
+  every family in group {
+    any stay in @stays { stay.family == family }
+  }
+}
+
 pub fn Island.of(take stays: List<Stay>, take lifts: List<Size>) -> Island {
   proved require every name: Text { appearances(stays, name) <= 1 }
 

@@ -1,0 +1,62 @@
+part of game
+
+// Together, a keeper's alternatives may be more than their purse. That's safe as only one can win.
+proof fn pays_at_most_once(load: [Bid], keeper: Keeper, purse: Int) {
+  require every i, a in load {
+    every j, b in load { i == j or a.keeper != b.keeper }
+  }
+
+  require purse >= 0,
+    every bid in load {
+      if bid.keeper == keeper { bid.price <= purse }
+    }
+
+  claim spent(load, keeper) <= purse
+}
+
+proof fn at_most_one<T: Exact>(items: [T], amount: fn(T) -> Int) {
+  require every item in items { amount(item) <= 1 }
+  require every i, a in items {
+    every j, b in items { i == j or amount(a) <= 0 or amount(b) <= 0 }
+  }
+
+  claim items.sum(amount) <= 1
+}
+
+proof fn is_in_one_family(setting: Island, name: Text) {
+  claim every stay in setting.stays { families.namesakes(stay.family.elephants, name) <= 1 }
+  claim every a in setting.stays {
+    every b in setting.stays {
+      a == b
+        or families.namesakes(a.family.elephants, name) == 0
+        or families.namesakes(b.family.elephants, name) == 0
+    }
+  }
+
+  prove island.appearances(setting.stays, name) <= 1
+}
+
+proof fn items_differ(group: [Family], i: Int, j: Int) {
+  require has_no_repeats(group), 0 <= i < j < group.size
+  claim group[i] != group[j]
+
+  prove group == group[..j] + group[j..]
+
+  count_of_concat(group[..j], group[j..], group[i])
+  prove group[..j].count_of(group[i]) >= 1
+  prove group[j..].count_of(group[j]) >= 1
+}
+
+proof fn is_in_a_group_once(group: [Family], setting: Island, name: Text) {
+  require has_no_repeats(group), setting.has_families(group)
+  claim group.sum(family => families.namesakes(family.elephants, name)) <= 1
+
+  is_in_one_family(setting, name)
+  prove every j in 0..group.size {
+    every i in 0..j { group[i] != group[j] }
+  } by {
+    items_differ(group, i, j)
+  }
+
+  at_most_one(group, family => families.namesakes(family.elephants, name))
+}
