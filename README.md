@@ -36,5 +36,6 @@ Bid on as many groups of families as you like, and then type `fly`. The roc take
 - A purse is 150 coins less its keeper's winning bids, and never goes below zero.
 - The price that a bid "needed", or that "was enough", is exact. With the other bids unchanged, the rules above take it at that price or more, and leave it at any less, ties included. No loser is told that they bid enough.
 - Each auction moves the game on by one flight and clears the bids, and nothing changes a past flight. A family is on the shore from its first flight to its last, unless it has flown, and swims off just when it's left behind by its last.
+- A rival makes at most three bids, in their own name. They're for families on the shore, don't overlap, and are within the roc's limit and the rival's purse.
 
 These are about the numbers that the game works out. Printing them is only tested, and so are reading commands, which reason a refusal gives, worths and scores, and the rivals' play, including that your bids don't affect theirs on the same flight. That a rival's bid is legal is checked each time that one is placed.

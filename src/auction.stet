@@ -12,7 +12,7 @@ pub data Bid { keeper: Keeper, group: List<Family>, price: Price }
 pub spec fn weight(bid: Bid) -> Int {
   claim result >= 0
 
-  bid.group.sum(family => family.elephants.sum(elephant => elephant.tonnes))
+  families.weight(bid.group)
 }
 
 pub spec fn money(load: [Bid]) -> Int { load.sum(bid => bid.price) }

@@ -29,7 +29,15 @@ pub fn Family.is_kin_of(self, other: Family) -> Bool {
   @clan is not none and @clan == other.clan and @letter != other.letter
 }
 
-pub fn tonnes(group: [Family]) -> Int { group.sum(family => family.tonnes()) }
+pub spec fn weight(group: [Family]) -> Int {
+  group.sum(family => family.elephants.sum(elephant => elephant.tonnes))
+}
+
+pub fn tonnes(group: [Family]) -> Int {
+  claim result == weight(group)
+
+  group.sum(family => family.tonnes())
+}
 
 pub fn head_count(group: [Family]) -> Int { group.sum(family => family.elephants.size) }
 
@@ -42,18 +50,70 @@ pub fn worth(group: [Family], keeper: Keeper) -> Int {
 }
 
 // The group's name, such as "ACD".
-pub fn letters(group: [Family]) -> Text { group.map(family => "{family.letter}").join("") }
+pub fn letters(group: [Family]) -> Text {
+  claim result.chars.remaining() == group.map(family => family.letter)
+
+  group.map(family => "{family.letter}").join("")
+}
+
+// The group is made of waiting families, which are in the same order.
+pub spec fn is_picked_from(group: [Family], waiting: [Family]) -> Bool {
+  group == waiting.filter(family => group.has(family))
+}
+
+pub spec fn are_distinct(waiting: [Family]) -> Bool {
+  every j in 0..waiting.size {
+    every i in 0..j { waiting[i].letter != waiting[j].letter }
+  }
+}
 
 // Every group of these families that weighs no more than the limit, each in the families' order.
 pub fn liftable_groups(waiting: [Family], limit: Int) -> List<List<Family>> {
+  claim every group in result { group.size > 0 and weight(group) <= limit }
+  claim if are_distinct(waiting) {
+    every group in result { is_picked_from(group, waiting) }
+  }
+
   var groups = List<List<Family>>()
-  for family in waiting {
+  for at, family in waiting {
+    invariant every group in groups { group.size > 0 and weight(group) <= limit }
+    invariant if are_distinct(waiting) {
+      every group in groups { is_picked_from(group, waiting[..at]) }
+    }
+
     room = limit - family.tonnes()
+    prove every group in groups + [[]] {
+      if are_distinct(waiting) and is_picked_from(group, waiting[..at]) {
+        is_picked_from(group, waiting[..at + 1])
+          and is_picked_from(group + [family], waiting[..at + 1])
+      }
+    } by {
+      pick_or_skip(group, waiting, at)
+    }
+
     if room < 0 { continue }
     larger = groups.filter(group => tonnes(group) <= room).map(group => group + [family])
+
+    // The prover finds this by itself, but only after a long search.
+    prove every group in larger { group.size > 0 and weight(group) <= limit }
     groups.push([family])
     groups.append(larger)
   }
 
   groups
+}
+
+// A group that's picked from the earlier families can take the next one, or leave it.
+proof fn pick_or_skip(group: [Family], waiting: [Family], at: Int) {
+  require 0 <= at < waiting.size, are_distinct(waiting), is_picked_from(group, waiting[..at])
+
+  spec larger = group + [waiting[at]]
+  claim is_picked_from(group, waiting[..at + 1]) and is_picked_from(larger, waiting[..at + 1])
+
+  prove waiting[..at + 1] == waiting[..at] + [waiting[at]]
+  prove not waiting[..at].has(waiting[at])
+  prove not group.has(waiting[at])
+  filter_join(waiting[..at], [waiting[at]], family => group.has(family))
+  filter_join(waiting[..at], [waiting[at]], family => larger.has(family))
+  filter_same(waiting[..at], family => larger.has(family), family => group.has(family))
 }

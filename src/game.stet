@@ -150,6 +150,7 @@ pub spec fn Game.is_a_group(self, letters: Str) -> Bool {
 // The families that can be bid on for the coming flight.
 pub fn Game.shore(self) -> List<Family> {
   claim result == @waiting()
+  claim families.are_distinct(result)
   claim has_no_repeats(result)
   claim every family in result {
     every bid in @won { not bid.group.has(family) }
@@ -161,7 +162,7 @@ pub fn Game.shore(self) -> List<Family> {
       any earlier in @island.stays[..at] { earlier.family == family }
     }
 
-    invariant has_no_repeats(shore)
+    invariant has_no_repeats(shore) and families.are_distinct(shore)
     invariant shore
       == @island.stays[..at].filter(earlier => @is_waiting(earlier)).map(earlier => earlier.family)
 
@@ -210,8 +211,7 @@ pub fn Game.place(edit self, keeper: Keeper, letters: Str, coins: Int) -> Bid {
   // Every legal bid is taken, and no other.
   claim succeeds
     == ((old self).is_a_group(letters)
-      and named.sum(family => family.elephants.sum(elephant => elephant.tonnes))
-        <= (old @island).lifts[old @flights_flown]
+      and families.weight(named) <= (old @island).lifts[old @flights_flown]
       and 1 <= coins <= starting_purse - spent(old @won, keeper))
 
   // It's the bid that was asked for, it comes last, and the others stay as they were.

@@ -7,11 +7,10 @@ import ./keepers { Keeper }
 // A rival's price for a group, as a percentage of what the group is worth to them.
 pub type Boldness = Int where 30 <= it <= 90
 
-pub data Rival {
-  keeper: Keeper,
-  appetite: Int,  // The heaviest group that they bid on, as a percentage of the roc's limit.
-  boldness: Boldness,
-}
+// The heaviest group that a rival bids on, as a percentage of the roc's limit.
+pub type Appetite = Int where 0 <= it <= 100
+
+pub data Rival { keeper: Keeper, appetite: Appetite, boldness: Boldness }
 
 pub const lineup: List<Rival> = [
   Rival { keeper: :zubaida, appetite: 100, boldness: 65 },
@@ -29,9 +28,30 @@ fn Rival.price(self, group: [Family], purse: Int) -> Int {
 // of those. They don't overlap, so that one may fit beside whatever else wins.
 // A rival is never given the game itself, which has the other keepers' sealed bids.
 pub fn Rival.bids(self, shore: [Family], limit: Int, purse: Int) -> List<Bid> {
+  claim result.size <= 3
+  claim every bid in result {
+    bid.keeper == @keeper and bid.group.size > 0 and bid.price <= purse
+  }
+
+  claim if limit >= 0 {
+    every bid in result { auction.weight(bid) <= limit }
+  }
+
+  claim if families.are_distinct(shore) {
+    every bid in result { families.is_picked_from(bid.group, shore) }
+  }
+
+  claim game.are_apart(result)
+
   groups = families.liftable_groups(shore, limit * @appetite / 100)
+  spec liftable = groups
   var bids = List<Bid>()
   for group in groups.sorted_by(group => (-@price(group, purse), families.tonnes(group))) {
+    invariant bids.size <= 3 and game.are_apart(bids)
+    invariant every bid in bids {
+      bid.keeper == @keeper and liftable.has(bid.group) and bid.price <= purse
+    }
+
     if bids.size == alternatives { break }
     if bids.any(bid => bid.group.any(family => group.has(family))) { continue }
     price = @price(group, purse)
