@@ -37,5 +37,7 @@ Bid on as many groups of families as you like, and then type `fly`. The roc take
 - The price that a bid "needed", or that "was enough", is exact. With the other bids unchanged, the rules above take it at that price or more, and leave it at any less, ties included. No loser is told that they bid enough.
 - Each auction moves the game on by one flight and clears the bids, and nothing changes a past flight. A family is on the shore from its first flight to its last, unless it has flown, and swims off just when it's left behind by its last.
 - A rival makes at most three bids, in their own name. They're for families on the shore, don't overlap, and are within the roc's limit and the rival's purse.
+- Every bid that a rival makes reaches the auction as it was made, and none is refused. The auction has your bids, and then Zubaida's, Hasan's and Sinbad's, and no others.
+- Bids are sealed. A rival's bids are the same whatever anyone else has bid for that flight, and nothing that you type before `fly` changes a rival. You can only bid as yourself.
 
-These are about the numbers that the game works out. Printing them is only tested, and so are reading commands, which reason a refusal gives, worths and scores, and the rivals' play, including that your bids don't affect theirs on the same flight. That a rival's bid is legal is checked each time that one is placed.
+These are about the numbers that the game works out. Printing them is only tested, and so are reading commands, which reason a refusal gives, worths and scores, and which bids the rivals choose.

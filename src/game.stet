@@ -98,6 +98,10 @@ pub fn Outcome.winners(self) -> List<Bid> {
 
 pub fn Outcome.has_won(self, keeper: Keeper) -> Bool { @winners().any(bid => bid.keeper == keeper) }
 
+pub spec fn Game.is_same_but_for_bids(self, other: Game) -> Bool {
+  identical(self, Game { ..other, bids: @bids })
+}
+
 pub fn Game.new(take island: Island) -> Game { Game { island } }
 
 pub fn Game.is_over(self) -> Bool { @flights_flown >= @island.lifts.size }
@@ -198,6 +202,21 @@ pub fn Game.group(self, letters: Str) -> List<Family> {
   shore.filter(family => wanted.has(family.letter))
 }
 
+// A group of waiting families is named by its own letters.
+pub proof fn letters_name_the_group(state: Game, group: [Family], letters: Str) {
+  require group.size > 0,
+    families.is_picked_from(group, state.waiting()),
+    families.are_distinct(state.waiting())
+  require letters.chars.remaining() == group.map(family => family.letter)
+  claim state.is_a_group(letters) and state.named(letters) == group
+
+  filter_same(
+    state.waiting(),
+    family => group.has(family),
+    family => letters.chars.remaining().has(family.letter),
+  )
+}
+
 // All of the bids, in order, but any that this keeper has made for this group.
 pub spec fn other_bids(bids: [Bid], keeper: Keeper, group: [Family]) -> [Bid] {
   bids.filter(bid => not (bid.keeper == keeper and bid.group == group))
@@ -220,7 +239,7 @@ pub fn Game.place(edit self, keeper: Keeper, letters: Str, coins: Int) -> Bid {
   }
 
   claim if succeeds { @bids == other_bids(old @bids, keeper, named) + [result] }
-  claim identical(self, Game { ..old self, bids: @bids })
+  claim @is_same_but_for_bids(old self)
   claim if fails { identical(self, old self) }
 
   group = @group(letters)
@@ -246,7 +265,7 @@ pub fn Game.withdraw(edit self, keeper: Keeper, letters: Str) -> Bid {
   }
 
   claim if succeeds { @bids == other_bids(old @bids, keeper, named) }
-  claim identical(self, Game { ..old self, bids: @bids })
+  claim @is_same_but_for_bids(old self)
   claim if fails { identical(self, old self) }
 
   group = @group(letters)

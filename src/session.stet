@@ -1,4 +1,5 @@
 // One sitting at the game: takes each line that the player types, and returns the reply.
+import ./auction { Bid }
 import ./commands { Command }
 import ./families
 import ./game { Game, Outcome }
@@ -8,6 +9,26 @@ import ./rivals { Rival }
 import ./views
 
 pub type Session { state: Game, opponents: List<Rival>, has_quit: Bool = false }
+  // The player's are the only bids until the auction, and each rival bids for a different keeper.
+  claim every bid in @state.bids { bid.keeper == :you }
+  claim @opponents.map(rival => rival.keeper) == [:zubaida, :hasan, :sinbad]
+  // Between flights, only the player's bids change. A flight's load is chosen from those and from
+  // what the rivals would bid as they stood, so they can't have learned anything first.
+  claim every method {
+    before = old @state
+    if @state.flights_flown == before.flights_flown {
+      @opponents == old @opponents and @state.is_same_but_for_bids(before)
+    } else {
+      @state.flights_flown == before.flights_flown + 1
+        and not before.is_over()
+        and before.won.is_prefix_of(@state.won)
+        and auction.is_chosen(
+          @state.won[before.won.size..],
+          before.bids + (old @opponents).flat_map(rival => bids_of(rival, before)),
+          before.limit(),
+        )
+    }
+  }
 
 pub fn Session.new(take setting: Island) -> Session {
   Session { state: Game(setting), opponents: rivals.lineup }
@@ -17,35 +38,91 @@ pub fn Session.is_over(self) -> Bool { @has_quit or @state.is_over() }
 
 pub fn Session.opening(self) -> Text { "{views.story}\n" + views.help + views.board(@state) }
 
+fn bids_of(rival: Rival, state: Game) -> List<Bid> {
+  rival.bids(state.shore(), state.limit(), state.purse(rival.keeper))
+}
+
+// Bids are sealed: a rival's are the same whatever anyone else has bid for this flight.
+pub proof fn bids_are_sealed(rival: Rival, a: Game, b: Game) {
+  require not a.is_over(), a.is_same_but_for_bids(b)
+  claim bids_of(rival, a) == bids_of(rival, b)
+}
+
+fn place_bids(edit state: Game, rival: Rival) {
+  proved require not state.is_over(), every bid in state.bids { bid.keeper != rival.keeper }
+  claim state.bids == old state.bids + bids_of(rival, old state)
+  claim every bid in state.bids { bid.keeper == rival.keeper or (old state.bids).has(bid) }
+  claim state.is_same_but_for_bids(old state)
+
+  bids = bids_of(rival, state)
+  for at, bid in bids {
+    invariant state.bids == old state.bids + bids[..at]
+    invariant state.is_same_but_for_bids(old state)
+
+    letters = families.letters(bid.group)
+    proof game.letters_name_the_group(state, bid.group, letters)
+    _ = state.place(bid.keeper, letters, bid.price) catch _ {
+      prove false  // No rival's bid is ever refused.
+      panic("rivals only make legal bids")
+    }
+  }
+}
+
 // The rivals bid, and the roc chooses.
 fn Session.hold_auction(edit self) -> Outcome {
-  for rival in @opponents {
-    for bid in rival.bids(@state.shore(), @state.limit(), @state.purse(rival.keeper)) {
-      _ = @state.place(bid.keeper, families.letters(bid.group), bid.price) catch _ {
-        panic("rivals only make legal bids")
-      }
-    }
+  require not @state.is_over()
+  spec before = old @state
+  spec bids = before.bids + (old @opponents).flat_map(rival => bids_of(rival, before))
+
+  // The auction has the player's bids, then every one of each rival's, and no others.
+  claim result.verdicts.map(verdict => verdict.bid) == bids
+  claim before.won.is_prefix_of(@state.won)
+  claim auction.is_chosen(@state.won[before.won.size..], bids, before.limit())
+
+  for at, rival in @opponents {
+    invariant @state.is_same_but_for_bids(before)
+    invariant every bid in @state.bids { Int(bid.keeper) <= at }
+    invariant @state.bids
+      == before.bids + @opponents[..at].flat_map(earlier => bids_of(earlier, before))
+
+    proof bids_are_sealed(rival, @state, before)
+    place_bids(edit @state, rival)
   }
 
   @state.fly()
 }
 
 fn Session.fly(edit self) -> Text {
+  spec start = @state
+  spec bids = start.bids + @opponents.flat_map(rival => bids_of(rival, start))
   outcome = @hold_auction()
+  prove @state.flights_flown == start.flights_flown + 1
+  prove not start.is_over() and start.won.is_prefix_of(@state.won)
+  prove auction.is_chosen(@state.won[start.won.size..], bids, start.limit())
   report = reports.flight(outcome)
   if @state.is_over() { return report + reports.ending(@state) }
 
+  spec flown = @state
   var moods = List<Text>()
   for edit rival in @opponents {
+    invariant identical(@state, flown)
+    invariant @opponents.map(opponent => opponent.keeper) == [:zubaida, :hasan, :sinbad]
+
     before = rival.boldness
     rival.learn(outcome.verdicts)
     if reports.mood(rival.keeper, rival.boldness - before) is some(mood) { moods.push(mood) }
   }
 
+  prove identical(@state, flown)
+  prove auction.is_chosen(@state.won[start.won.size..], bids, start.limit())
   report + (if moods.is_empty() { "" } else { "{moods.join(" ")}\n" }) + views.board(@state)
 }
 
 fn Session.obey(edit self, command: Command) -> Text {
+  // Until the flight, nothing that the player does reaches the rivals.
+  claim command is :fly
+    or (@opponents == old @opponents and @state.is_same_but_for_bids(old @state))
+
   match command {
     :bid(letters, coins) => views.own_bid(@state.place(:you, letters, coins))
     :drop(letters) => {
