@@ -1,0 +1,208 @@
+// Plays whole games a line at a time, and checks what's printed against a model of NOTES.md.
+// The model asks the real rivals what they'd bid, but does so before the player has typed anything.
+import ./auction { Bid, Price }
+import ./families { Family }
+import ./game { Verdict }
+import ./island { Island }
+import ./keepers { Keeper }
+import ./rivals
+import ./session { Session }
+
+fn name_of(group: [Family]) -> Text { group.map(family => "{family.letter}").join("") }
+
+fn weight_of(group: [Family]) -> Int {
+  group.flat_map(family => family.elephants).sum(elephant => elephant.tonnes)
+}
+
+fn worth_of(bid: Bid) -> Int {
+  bid.group.sum(family => {
+    kin = if family.clan is none {
+      0
+    } else {
+      bid.group.count(other => other.clan == family.clan) - 1
+    }
+
+    family.worths[Int(bid.keeper)] * (2 + kin) / 2
+  })
+}
+
+// `taken` has a flag for each bid, so of two such lists, the greater has the earlier bid.
+data Load { taken: List<Bool>, names: List<Text>, keepers: List<Keeper>, tonnes: Int }
+
+fn every_load(bids: [Bid], limit: Int) -> List<Load> {
+  var loads: List<Load> = [
+    Load { taken: List.filled(bids.size, false), names: [], keepers: [], tonnes: 0 },
+  ]
+  for at, bid in bids {
+    names = bid.group.flat_map(family => family.elephants).map(elephant => elephant.name)
+    tonnes = weight_of(bid.group)
+    var larger = loads.filter(load => {
+      load.tonnes + tonnes <= limit
+        and not load.keepers.has(bid.keeper)
+        and not names.any(name => load.names.has(name))
+    })
+
+    for edit load in larger {
+      load.taken[at] = true
+      load.names.extend(names)
+      load.keepers.push(bid.keeper)
+      load.tonnes += tonnes
+    }
+
+    loads.append(larger)
+  }
+
+  loads
+}
+
+// Whether each bid wins, at these prices.
+fn winners_at(prices: [Int], loads: [Load]) -> List<Bool> {
+  best = loads.max_by(load => {
+    var coins = 0
+    for at, price in prices {
+      if load.taken[at] { coins += price }
+    }
+
+    (coins, load.names.size, load.taken[..])
+  }) else panic("the roc can always fly empty")
+
+  best.taken
+}
+
+// Checks a flight's table, and returns its rows.
+fn checked_rows(report: Str, bids: [Bid], limit: Int) -> List<Verdict> {
+  loads = every_load(bids, limit)
+  prices = bids.map(bid => Int(bid.price))
+  has_won = winners_at(prices, loads)
+  places = List.filled_by(bids.size, at => at)
+  won = places.filter(at => has_won[at])
+  lost = places.filter(at => {
+    keeper = bids[at].keeper
+    not has_won[at] and (keeper == :you or not won.any(winner => bids[winner].keeper == keeper))
+  })
+
+  rows = report.lines().filter(line => line.starts_with("WON ") or line.starts_with("lost "))
+  expect rows.size == won.size + lost.size
+  var verdicts = List<Verdict>()
+  for row, at in won + lost {
+    bid = bids[at]
+    words = rows[row].words().list()
+    expect words[..5].join(" ")
+      == "{if has_won[at] { "WON" } else { "lost" }} {bid.keeper.title} {name_of(bid.group)} {weight_of(bid.group)} {bid.price}"
+    needed: Price = match words[5..] {
+      ["just", "enough", ..] => bid.price
+      ["needed", coins, ..] | [coins, "was", "enough", ..] =>
+        coins.to_int() else panic("not a price")
+      else => panic("not a remark")
+    }
+
+    for price in max(needed - 1, 1)..=needed {
+      var changed = copy prices
+      changed[at] = price
+      expect winners_at(changed, loads)[at] == (price == needed)
+    }
+
+    verdicts.push(Verdict { bid, has_won: has_won[at], needed })
+  }
+
+  verdicts
+}
+
+// A group is up to three families, by their places on the shore. Matching a rival makes for ties.
+type Picks = [u8; 3]
+type Coins = Int where 0 <= it <= 90
+type Move = bid(Picks, Coins) | match_rival(u8) | raise(u8) | drop(u8) | ideas
+type Moves = List<Move> where it.size <= 6
+
+// Types the move, and keeps `mine` as the player's bids should then be.
+fn make_move(
+  edit sitting: Session,
+  edit mine: List<Bid>,
+  move: Move,
+  shore: [Family],
+  theirs: [Bid],
+  limit: Int,
+  purse: Int,
+) {
+  (group, coins) = match move {
+    :bid(picks, offered) => {
+      picked = picks.map(pick => shore[Int(pick) % shore.size].letter)
+      (shore.filter(family => picked.has(family.letter)), Int(offered))
+    }
+    :match_rival(pick) if not theirs.is_empty() => {
+      bid = theirs[Int(pick) % theirs.size]
+      (copy bid.group, Int(bid.price))
+    }
+    :raise(pick) if not mine.is_empty() => {
+      bid = mine[Int(pick) % mine.size]
+      (copy bid.group, bid.price + 1)
+    }
+    :drop(pick) if not mine.is_empty() => {
+      name = name_of(mine.remove(Int(pick) % mine.size).group)
+      expect sitting.respond("drop {name}") == "You take back your bid for {name}.\n"
+      return
+    }
+    else => {
+      expect sitting.respond("ideas").starts_with("Group")
+      return
+    }
+  }
+
+  reply = sitting.respond("bid {name_of(group.reversed())} {coins}")
+  is_legal = weight_of(group) <= limit and 1 <= coins <= purse
+  expect reply.starts_with("You bid {coins} for {name_of(group)}:") == is_legal
+  if is_legal {
+    mine.retain(bid => bid.group != group)
+    mine.push(Bid { keeper: :you, group, price: coins })
+  }
+}
+
+test "a whole game prints what the rules say" (seed: Int, flights: [Moves; 6]) {
+  setting = Island(seed)
+  var sitting = Session(setting), opponents = copy rivals.lineup
+  var purses = [150; 4], rewards = [0; 4], heads = [0; 4], flown = Set<Char>()
+  var screen = sitting.opening()
+  for at, moves in flights {
+    limit = setting.lifts[at]
+    shore = setting.stays
+      .filter(
+        stay => stay.first_flight <= at + 1 <= stay.last_flight
+          and not flown.has(stay.family.letter)
+      )
+      .map(stay => stay.family)
+    expect screen.contains("=== Flight {at + 1} of 6: the roc can lift {limit} tonnes ===")
+    expect screen.lines()
+        .filter(line => line.size > 3 and line[0] is 'A'..='Z' and line[1] == ' ')
+        .map(line => line[..1])
+        .join("")
+      == name_of(shore)
+    expect screen.contains(
+      "Purses: You {purses[0]}, Zubaida {purses[1]}, Hasan {purses[2]}, Sinbad {purses[3]}\n"
+    )
+
+    theirs = opponents.flat_map(rival => rival.bids(shore, limit, purses[Int(rival.keeper)]))
+    var mine = List<Bid>()
+    for move in moves {
+      make_move(edit sitting, edit mine, move, shore, theirs, limit, purses[0])
+    }
+
+    screen = sitting.respond("fly")
+    verdicts = checked_rows(screen, mine + theirs, limit)
+    for edit rival in opponents { rival.learn(verdicts) }
+    for verdict in verdicts.filter(verdict => verdict.has_won) {
+      bid = verdict.bid
+      purses[Int(bid.keeper)] -= bid.price
+      rewards[Int(bid.keeper)] += worth_of(bid)
+      heads[Int(bid.keeper)] += bid.group.sum(family => family.elephants.size)
+      for family in bid.group { flown.add(family.letter) }
+    }
+  }
+
+  expect sitting.is_over()
+  rows = screen.lines().map(line => line.words().list().join(" "))
+  for at, keeper in Keeper.all {
+    expect rows.has(
+      "{keeper.title} {heads[at]} {rewards[at]} {purses[at]} {rewards[at] + purses[at]}"
+    )
+  }
+}
