@@ -22,6 +22,17 @@ test "every flight has newcomers, and the roc can lift any one family" (seed: In
   }
 }
 
+test "the lifts, the arrivals and the stays are as the notes say" (seed: Int) {
+  island = Island(seed)
+  expect island.lifts.all(lift => 9 <= lift <= 13)
+  expect List.filled_by(6, at => island.stays.count(stay => stay.first_flight == at + 1))
+    == [6, 3, 3, 3, 3, 6]
+  for stay in island.stays {
+    flights = stay.last_flight - stay.first_flight + 1
+    expect flights <= 3 and (flights >= 2 or stay.last_flight == 6)
+  }
+}
+
 test "a clan's families arrive together" (seed: Int) {
   stays = Island(seed).stays
   for stay in stays {

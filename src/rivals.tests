@@ -43,6 +43,30 @@ test "a rival's bids are legal, and never more than the group is worth" (seed: I
   }
 }
 
+test "a rival with coins does bid, at 30% to 90% of the worth, or else the whole purse" (
+  seed: Int,
+  boldness: Boldness,
+  purse: u8,
+) {
+  state = Game(Island(seed))
+  rival = Rival { ..lineup[each(0..3)], boldness }
+  bids = rival.bids(state.shore(), state.limit(), purse)
+  for bid in bids {
+    worth = families.worth(bid.group, rival.keeper)
+    expect bid.price <= worth * 90 / 100 and (bid.price >= worth * 30 / 100 or bid.price == purse)
+    expect 100 * bid.tonnes() <= state.limit() * rival.appetite
+  }
+
+  // A rival stops short of three bids only when nothing that they want is left.
+  is_left = state.shore().any(member => {
+    100 * member.tonnes() <= state.limit() * rival.appetite
+      and families.worth([member], rival.keeper) * boldness >= 100
+      and not bids.any(bid => bid.group.has(member))
+  })
+
+  expect bids.size == 3 or purse == 0 or not is_left
+}
+
 test "a rival doesn't look at what a family is worth to the player" (seed: Int, worth: u8) {
   shore = Game(Island(seed)).shore()
   var changed = copy shore

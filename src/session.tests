@@ -66,6 +66,30 @@ test "the player's bids are sealed from the rivals" (
   expect rival_bids == passing.hold_auction().verdicts.map(verdict => verdict.bid)
 }
 
+type Offers = List<(u16, u8, Bool)> where it.size <= 12
+
+test "so are bids on any groups, at any prices, even if they're dropped" (
+  seed: Int,
+  earlier_flights: [Bool; 5],
+  offers: Offers,
+) {
+  var passing = Session(Island(seed))
+  for _ in 0..earlier_flights.count(flies => flies) { _ = passing.fly() }
+  var bidding = copy passing
+  groups = families.liftable_groups(bidding.state.shore(), bidding.state.limit())
+  for (pick, coins, is_dropped) in offers {
+    letters = families.letters(groups[Int(pick) % groups.size])
+    expect bidding.respond("bid {letters} {coins % 150 + 1}").starts_with("You bid")
+    if is_dropped {
+      expect bidding.respond("drop {letters}").starts_with("You take back")
+    }
+  }
+
+  rival_bids =
+    bidding.hold_auction().verdicts.map(verdict => verdict.bid).filter(bid => bid.keeper != :you)
+  expect rival_bids == passing.hold_auction().verdicts.map(verdict => verdict.bid)
+}
+
 test "rivals adjust after a flight" {
   var sitting = Session(small_island())
   _ = sitting.respond("bid AB 150")
