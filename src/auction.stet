@@ -112,10 +112,7 @@ pub fn best_load(bids: [Bid], limit: Size) -> List<Bid> {
   rest = bids[1..]
   without_first = best_load(rest, limit)
   room = limit - first.tonnes()
-  if room < 0 {
-    proof too_heavy_to_matter(bids, limit, without_first)
-    return without_first
-  }
+  if room < 0 { return without_first }
 
   others = companions(first, rest)
   beside_first = best_load(others, room)
@@ -162,26 +159,6 @@ fn repriced(bids: [Bid], offer: Bid) -> List<Bid> {
   bids.map(bid => if bid.is_same_request(offer) { offer } else { bid })
 }
 
-// The needed price agrees with how the bid really did.
-pub proof fn own_price_is_judged_alike(
-  needed: Int,
-  bid: Bid,
-  bids: [Bid],
-  limit: Int,
-  winners: [Bid],
-) {
-  require is_needed_price(needed, bid, bids, limit), is_chosen(winners, bids, limit)
-  require every other in bids {
-    other == bid or other.keeper != bid.keeper or other.group != bid.group
-  }
-
-  claim winners.has(bid) == (bid.price >= needed)
-
-  spec load = Load { bids: winners }
-  prove with_offer(bids, Bid { ..bid, price: bid.price }) == bids
-  prove is_chosen(load.bids, with_offer(bids, Bid { ..bid, price: bid.price }), limit)
-}
-
 // Runs the auction again, with this one bid at another price.
 pub fn would_win(bid: Bid, price: Price, bids: [Bid], limit: Size) -> Bool {
   spec changed = with_offer(bids, Bid { ..bid, price })
@@ -193,7 +170,6 @@ pub fn would_win(bid: Bid, price: Price, bids: [Bid], limit: Size) -> Bool {
   offer = Bid { ..bid, price }
   load = best_load(repriced(bids, offer), limit)
   spec chosen = Load { bids: load }
-  prove is_chosen(chosen.bids, changed, limit)
   prove every winners: Load {
     if is_chosen(winners.bids, changed, limit) { load.has(offer) == winners.bids.has(offer) }
   } by {

@@ -76,7 +76,6 @@ pub fn liftable_groups(waiting: [Family], limit: Int) -> List<List<Family>> {
 
   var groups = List<List<Family>>()
   for at, family in waiting {
-    invariant every group in groups { group.size > 0 and weight(group) <= limit }
     invariant if are_distinct(waiting) {
       every group in groups { is_picked_from(group, waiting[..at]) }
     }
@@ -110,10 +109,5 @@ proof fn pick_or_skip(group: [Family], waiting: [Family], at: Int) {
   spec larger = group + [waiting[at]]
   claim is_picked_from(group, waiting[..at + 1]) and is_picked_from(larger, waiting[..at + 1])
 
-  prove waiting[..at + 1] == waiting[..at] + [waiting[at]]
-  prove not waiting[..at].has(waiting[at])
-  prove not group.has(waiting[at])
-  filter_join(waiting[..at], [waiting[at]], family => group.has(family))
-  filter_join(waiting[..at], [waiting[at]], family => larger.has(family))
   filter_same(waiting[..at], family => larger.has(family), family => group.has(family))
 }

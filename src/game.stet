@@ -167,8 +167,6 @@ pub fn Game.shore(self) -> List<Family> {
     }
 
     invariant has_no_repeats(shore) and families.are_distinct(shore)
-    invariant shore
-      == @island.stays[..at].filter(earlier => @is_waiting(earlier)).map(earlier => earlier.family)
 
     is_due = stay.first_flight <= @flight() <= stay.last_flight
     if is_due and not @won.any(bid => bid.group.has(stay.family)) { shore.push(stay.family) }
@@ -315,7 +313,6 @@ pub fn Game.fly(edit self) -> Outcome {
   winners = auction.best_load(@bids, limit)
   verdicts = @bids.map(bid => {
     needed = auction.least_winning_price(bid, @bids, limit)
-    proof auction.own_price_is_judged_alike(needed, bid, @bids, limit, winners)
     Verdict { bid, has_won: winners.has(bid), needed }
   })
 

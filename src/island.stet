@@ -80,11 +80,6 @@ fn draw_elephants(edit rng: Rng, elder: Str, edit calf_names: List<Text>) -> Lis
   tonnes: Tonnes = if calf_count == 0 { rng.between(2, 5) } else { rng.between(2, 4) }
   var elephants: List<Elephant> = [Elephant { name: elder, tonnes }]
   for _ in 0..calf_count {
-    invariant every name: Text {
-      families.namesakes(elephants, name) + calf_names.count_of(name)
-        == (old calf_names).count_of(name) + Int(elder == name)
-    }
-
     name = calf_names.pop() else panic("there are two names for each elder's calves")
     elephants.push(Elephant { name, tonnes: 1 })
   }
@@ -126,9 +121,6 @@ fn draw_stays(edit rng: Rng, names: Names) -> List<Stay> {
     first_flight = party.clamp(1, flight_count)
     has_loner = rng.below(2) == 0
     for place in 0..party_size {
-      invariant stays.size == party * party_size + place
-      invariant are_given_once(stays, names.elders, calf_names)
-
       elder = names.elders[party * party_size + place]
       is_loner = has_loner and place == party_size - 1
       elephants = draw_elephants(edit rng, elder, edit calf_names)

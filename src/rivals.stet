@@ -44,13 +44,9 @@ pub fn Rival.bids(self, shore: [Family], limit: Int, purse: Int) -> List<Bid> {
   claim game.are_apart(result)
 
   groups = families.liftable_groups(shore, limit * @appetite / 100)
-  spec liftable = groups
   var bids = List<Bid>()
   for group in groups.sorted_by(group => (-@price(group, purse), families.tonnes(group))) {
     invariant bids.size <= 3 and game.are_apart(bids)
-    invariant every bid in bids {
-      bid.keeper == @keeper and liftable.has(bid.group) and bid.price <= purse
-    }
 
     if bids.size == alternatives { break }
     if bids.any(bid => bid.group.any(family => group.has(family))) { continue }

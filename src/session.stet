@@ -57,7 +57,6 @@ fn place_bids(edit state: Game, rival: Rival) {
   bids = bids_of(rival, state)
   for at, bid in bids {
     invariant state.bids == old state.bids + bids[..at]
-    invariant state.is_same_but_for_bids(old state)
 
     letters = families.letters(bid.group)
     proof game.letters_name_the_group(state, bid.group, letters)

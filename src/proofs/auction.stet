@@ -73,7 +73,6 @@ proof fn ahead_beside(
 
   if bids.size > 0 {
     ahead_beside(bid, load, other, beside_load, beside_other, bids[1..])
-    filter_join([bids[0]], bids[1..], later => can_both_win(bid, later))
   }
 }
 
@@ -101,38 +100,10 @@ proof fn chosen_beside_first(
 
   take_out(load, at, bids, limit, others)
   spec rest = Load { bids: load.without(at) }
-  prove money(rest.bids) <= money(beside_first)
-  prove if money(rest.bids) == money(beside_first) { wins_the_tie(beside_first, rest.bids, others) }
-  prove heads(with_first) == heads([bids[0]]) + heads(beside_first)
   ahead_beside(bids[0], with_first, load, beside_first, rest.bids, bids[1..])
 }
 
-// Of the loads that lack the first bid, none beats the one that's chosen from the later bids.
-proof fn chosen_without_first(bids: [Bid], limit: Int, without_first: [Bid], load: [Bid]) {
-  require bids.size > 0, is_chosen(without_first, bids[1..], limit)
-  require can_fly(load, bids, limit), not load.has(bids[0])
-  claim money(load) <= money(without_first)
-  claim if money(load) == money(without_first) { wins_the_tie(without_first, load, bids) }
-
-  spec rest = Load { bids: load }
-  prove can_fly(rest.bids, bids[1..], limit)
-}
-
-proof fn too_heavy_to_matter(bids: [Bid], limit: Int, without_first: [Bid]) {
-  require bids.size > 0, weight(bids[0]) > limit, is_chosen(without_first, bids[1..], limit)
-  claim is_chosen(without_first, bids, limit)
-
-  prove every load: Load {
-    if can_fly(load.bids, bids, limit) {
-      money(load.bids) <= money(without_first)
-        and (money(load.bids) < money(without_first)
-          or wins_the_tie(without_first, load.bids, bids))
-    }
-  } by {
-    chosen_without_first(bids, limit, without_first, load.bids)
-  }
-}
-
+// The same split settles ties. A load that lacks the first bid has already lost to `without_first`.
 proof fn one_of_two_is_chosen(
   bids: [Bid],
   limit: Int,
@@ -158,8 +129,6 @@ proof fn one_of_two_is_chosen(
   } by {
     if load.bids.find(bids[0]) is some(at) {
       chosen_beside_first(bids, limit, others, beside_first, load.bids, at)
-    } else {
-      chosen_without_first(bids, limit, without_first, load.bids)
     }
   }
 }

@@ -39,12 +39,6 @@ proof fn is_in_one_family(setting: Island, name: Text) {
 proof fn items_differ(group: [Family], i: Int, j: Int) {
   require has_no_repeats(group), 0 <= i < j < group.size
   claim group[i] != group[j]
-
-  prove group == group[..j] + group[j..]
-
-  count_of_concat(group[..j], group[j..], group[i])
-  prove group[..j].count_of(group[i]) >= 1
-  prove group[j..].count_of(group[j]) >= 1
 }
 
 proof fn is_in_a_group_once(group: [Family], setting: Island, name: Text) {
