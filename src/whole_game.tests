@@ -87,8 +87,9 @@ fn checked_rows(report: Str, bids: [Bid], limit: Int) -> List<Verdict> {
   for row, at in won + lost {
     bid = bids[at]
     words = rows[row].words().list()
+    fate = if has_won[at] { "WON" } else { "lost" }
     expect words[..5].join(" ")
-      == "{if has_won[at] { "WON" } else { "lost" }} {bid.keeper.title} {name_of(bid.group)} {weight_of(bid.group)} {bid.price}"
+      == "{fate} {bid.keeper.title} {name_of(bid.group)} {weight_of(bid.group)} {bid.price}"
     needed: Price = match words[5..] {
       ["just", "enough", ..] => bid.price
       ["needed", coins, ..] | [coins, "was", "enough", ..] =>

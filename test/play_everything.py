@@ -29,7 +29,7 @@ def rows_of(screen):
 
 
 def best_load(bids, limit, tonnes, heads):
-    """Tries every way to take one bid or none from each keeper. The bids are in the order placed."""
+    """Tries one bid or none from each keeper, in every way. The bids are in the order placed."""
     def rank(load):
         letters = "".join(group for _, group, _ in load)
         if len(set(letters)) < len(letters) or sum(map(tonnes.get, letters)) > limit:
