@@ -11,6 +11,7 @@
 4. No purse goes below zero. Winners pay what they bid, and losers pay nothing.
 5. The price that I'm told I needed would have won, and a coin less wouldn't have.
 6. My bids are sealed: no rival sees them before the roc has chosen.
+7. Every legal bid, mine or a rival's, reaches the auction as it was made, unless it's replaced or dropped.
 
 ## Other rules
 - If two loads pay the same, the one with more elephants flies. If that's equal too, the one with the earliest bid that the other lacks does. The player bids first, and then Zubaida, Hasan and Sinbad.
@@ -23,5 +24,5 @@
 - A family waits for two or three flights, or until the last one, and then swims off. That costs nobody anything.
 - The roc lifts 9 to 13 tonnes. Six families arrive for the first flight and for the last, and three for each of the others.
 - Each keeper has a private worth for each family. Loners tend to be worth more, and so does every family to Hasan.
-- A rival makes up to three bids that don't overlap, at 30% to 90% of their worth, or its whole purse if that's less.
+- A rival makes up to three bids that don't overlap, at 30% to 90% of their worth rounded down, or its whole purse if that's less.
 - `quit` or the end of the input stops the game, and shows the scores so far without a winner. Bids that haven't flown are dropped.

@@ -28,7 +28,8 @@ Bid on as many groups of families as you like, and then type `fly`. The roc take
 - Zubaida bids on large groups, Hasan on small ones, and Sinbad in between. They bid more after losing, and less after overpaying.
 
 ## What's proved
-- A bid is taken if, and only if, its families are on the shore, the roc can lift them, and its price is from 1 to the keeper's purse. It's for just the families that were named, and it goes after the other bids, which stay as they were, except that it replaces the keeper's earlier bid on that group. Dropping a bid removes that one alone. A refusal changes nothing.
+- A bid is taken if, and only if, its families are on the shore, the roc can lift them, and its price is from 1 to the keeper's purse. A refusal changes nothing.
+- A new bid is for just the families and the price that were named, and goes last. It replaces its keeper's earlier bid on that group, and all the others stay as they were. Dropping a bid removes that one alone.
 - The accepted bids are whole bids that were placed, and the roc can lift them. No other such choice pays more.
 - Of loads that pay the same, the one with more elephants flies, and then the one with the earliest bid that the other lacks. That always leaves just one set of winners.
 - A keeper wins at most one group on a flight.
@@ -40,4 +41,16 @@ Bid on as many groups of families as you like, and then type `fly`. The roc take
 - Every bid that a rival makes reaches the auction as it was made, and none is refused. The auction has your bids, and then Zubaida's, Hasan's and Sinbad's, and no others.
 - Bids are sealed. A rival's bids are the same whatever anyone else has bid for that flight, and nothing that you type before `fly` changes a rival. You can only bid as yourself.
 
-These are about the numbers that the game works out. Printing them is only tested, and so are reading commands, which reason a refusal gives, worths and scores, and which bids the rivals choose.
+The proofs are about the numbers that the game works out, between reading a command and printing the reply. They cover the steps that finish, and don't show that the game can't crash.
+
+## What's checked as it's built or run
+- The build stops if a name for an elephant is listed twice.
+- That no two families have the same letter is checked whenever an island is made.
+
+## What's only tested
+- Reading a command and passing it to the game, which reason a refusal gives, and all that's printed.
+- Worths, rewards and scores.
+- Which legal bids a rival chooses, that it bids at all, and how it adjusts after a flight.
+- The rest of an island: its lifts, its clans, and each family's first and last flight.
+
+src/whole_game.tests plays generated games, and checks each flight's rows and the final scores against a plain model, which borrows the real islands and rivals. test/play_everything.py plays the built program with a bid on every group. It checks the winners against every load of the bids that are shown, and plays flights again at the needed price and at a coin less.
