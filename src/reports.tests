@@ -36,6 +36,12 @@ test "it's no upset when the highest bid wins" {
   expect talons(outcome) == "(AAAA)(CCC)."
 }
 
+test "small bids that only equal a large one are said to win on the tiebreak" {
+  (_, outcome) = played([(:hasan, "A", 13), (:sinbad, "B", 9), (:zubaida, "AC", 22)])
+  expect upset(outcome)
+    == "Together, Hasan and Sinbad tie with Zubaida at 22, and win the tiebreak!\n"
+}
+
 test "a flight may have no bids" {
   expect flight(played([]).1).starts_with("\nNobody bids, and the roc flies off empty.\nThe water")
 }
