@@ -42,6 +42,40 @@ test "small bids that only equal a large one are said to win on the tiebreak" {
     == "Together, Hasan and Sinbad tie with Zubaida at 22, and win the tiebreak!\n"
 }
 
+// A pair of families costs about as much as two single ones, so that upsets and ties are common.
+type Extra = Int where 0 <= it <= 2
+type Offers = [(u8, Extra); 6]
+
+test "an upset names the winners and the top bidder, and says how they won" (offers: Offers) {
+  groups = ["A", "B", "C", "D", "AB", "AC", "BC", "CD"]
+  var state = Game(small_island())
+  for at, (pick, extra) in offers {
+    letters = groups[(Int(pick) + at) % 8]
+    _ = state.place(Keeper.all[at % 4], letters, 2 * letters.size - 1 + extra)
+  }
+
+  bids = copy state.bids
+  line = upset(state.fly())
+
+  names: List<Text> = ["you", "Zubaida", "Hasan", "Sinbad"]
+  winners = listed(state.won.map(bid => names[Int(bid.keeper)]))
+  paid = state.won.sum(bid => bid.price)
+  highest = bids.filter(bid => bids.all(other => other.price <= bid.price))
+  true_lines = highest
+    .filter(bid => state.won.all(won => won.keeper != bid.keeper and won.price < bid.price))
+    .map(bid => {
+      loser = names[Int(bid.keeper)]
+      if paid > bid.price {
+        "Together, {winners} beat {loser}, {paid} to {bid.price}!\n"
+      } else {
+        "Together, {winners} tie with {loser} at {paid}, and win the tiebreak!\n"
+      }
+    })
+
+  // It may be left out only if one of the highest bids makes no upset.
+  expect true_lines.has(line) or (line == "" and true_lines.size < highest.size)
+}
+
 test "a flight may have no bids" {
   expect flight(played([]).1).starts_with("\nNobody bids, and the roc flies off empty.\nThe water")
 }
