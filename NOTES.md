@@ -20,6 +20,7 @@
 - A bid on a group that's too heavy for this flight is refused. Letters may be in any order or case, and a repeated one counts once.
 - A keeper's own alternatives compete too, so "needed" includes outbidding them. It may be more than the keeper's purse.
 - A flight's report shows all of the player's bids, and all those of each rival who lost. Of a rival who won, it shows just the winning bid.
+- If the flight's highest bid, shown or not, is from a keeper who lost and is above every winning bid, the report says that the winners beat that keeper together. If they only paid as much, it says that they won the tiebreak.
 - What a rescue is worth is paid at the end of the game, so it can't be bid. Equal scores tie.
 - A family waits for two or three flights, or until the last one, and then swims off. That costs nobody anything.
 - The roc lifts 9 to 13 tonnes. Six families arrive for the first flight and for the last, and three for each of the others.

@@ -75,7 +75,13 @@ fn upset(outcome: Outcome) -> Text {
   largest = bids.max_by(bid => bid.price) else return ""
   if outcome.has_won(largest.keeper) or winners.any(bid => bid.price == largest.price) { return "" }
   names = listed(winners.map(bid => in_sentence(bid.keeper)))
-  "Together, {names} beat {in_sentence(largest.keeper)}, {auction.takings(winners)} to {largest.price}!\n"
+  loser = in_sentence(largest.keeper)
+  paid = auction.takings(winners)
+  if paid > largest.price {
+    "Together, {names} beat {loser}, {paid} to {largest.price}!\n"
+  } else {
+    "Together, {names} tie with {loser} at {paid}, and win the tiebreak!\n"
+  }
 }
 
 fn flood(outcome: Outcome) -> Text {
