@@ -97,6 +97,42 @@ test "rivals adjust after a flight" {
   for at, rival in sitting.opponents { expect rival.boldness > rivals.lineup[at].boldness }
 }
 
+test "island 3 plays as the README shows, and says which way each rival has adjusted" {
+  var sitting = Session(Island(3))
+  _ = sitting.respond("bid AB 30")
+  _ = sitting.respond("bid F 15")
+  expect sitting.respond("fly").lines()[3..15] == [
+    "            (FFFF)(BBBBBCCC)",
+    "The roc lifts 7 elephants, 12 of 12 tonnes, for 71 coins.",
+    "      Keeper   Group  Tonnes  Price",
+    "WON   Hasan    F           4     17  16 was enough",
+    "WON   Sinbad   BC          8     54  47 was enough",
+    "lost  You      AB          8     30  needed 54 (worth 66 to you)",
+    "lost  You      F           4     15  needed 17 (worth 12 to you)",
+    "lost  Zubaida  AEF        11     64  needed 72",
+    "lost  Zubaida  BC          8     19  needed 54",
+    "lost  Zubaida  D           5     11  needed 35",
+    "Together, Hasan and Sinbad beat Zubaida, 71 to 64!",
+    "Zubaida grows bolder. Hasan grows thriftier. Sinbad grows thriftier.",
+  ]
+}
+
+test "quitting shows the scores so far, with no winner and without the bids that haven't flown" {
+  var sitting = Session(small_island())
+  for line in ["bid AB 100", "fly", "bid D 50"] { _ = sitting.respond(line) }
+  expect sitting.respond("quit") == """
+
+    You leave the island early.
+    Keeper   Elephants  Reward  Purse  Score
+    Zubaida          0       0    150    150
+    Hasan            0       0    150    150
+    Sinbad           0       0    150    150
+    You              8      45     50     95
+
+    """
+  expect sitting.is_over()
+}
+
 test "any line is answered in whole lines" (seed: Int, verb: u8, rest: Text) {
   var sitting = Session(Island(seed))
   reply = sitting.respond(["", "bid ", "drop "][verb % 3] + rest)
