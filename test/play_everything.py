@@ -49,8 +49,8 @@ def wins_again(seed, earlier, mine, group, price):
     return ("WON", "You", group) in [row[:3] for row in rows_of(output.split("The roc lifts")[-1])]
 
 
-def play(seed):
-    """Returns how many needed prices it played again."""
+def play(seed, passes=0):
+    """Passes that many flights first. Returns how many needed prices it played again."""
     rng = random.Random(seed)
     game = subprocess.Popen([os.environ["PROGRAM"], "--seed", str(seed)], text=True, bufsize=1,
                             stdin=subprocess.PIPE, stdout=subprocess.PIPE)
@@ -59,7 +59,7 @@ def play(seed):
     earlier = []
     replayed = 0
     screen = read_through(game, "^Place your bids")
-    for _ in range(6):
+    for flight in range(6):
         assert "Purses: " + ", ".join(f"{k} {v}" for k, v in purses.items()) in screen, screen
         limit = int(re.search(r"can lift (\d+) tonnes", screen)[1])
         tonnes = {letter: int(t) for letter, t in re.findall(r"^([A-Z])  \D+(\d+)", screen, re.M)}
@@ -69,7 +69,7 @@ def play(seed):
         for size in range(1, len(tonnes) + 1):
             for group in map("".join, itertools.combinations(tonnes, size)):
                 weight = sum(tonnes[letter] for letter in group)
-                if weight <= limit and purses["You"] > 0:
+                if flight >= passes and weight <= limit and purses["You"] > 0:
                     mine[group] = min(rng.randint(1, 7 * weight), purses["You"])
                     print("bid", group, mine[group], file=game.stdin)
                     assert game.stdout.readline().startswith(f"You bid {mine[group]} for {group}:")
@@ -114,3 +114,6 @@ def play(seed):
 
 for island in [*range(12), 211]:  # Island 211 has a flight with 161 groups.
     assert play(island) > 0
+
+# After five passes, no island below 100,000 has more groups than this one's 269.
+assert play(79405, passes=5) > 0
