@@ -35,7 +35,7 @@ Bid on as many groups of families as you like, and then type `fly`. The roc take
 - A keeper wins at most one group on a flight.
 - No elephant flies twice, on one flight or across the game, and none flies without its whole family. An elephant is known by its name, and no seed makes an island that has a name twice.
 - A purse is 150 coins less its keeper's winning bids, and never goes below zero.
-- The price that a bid "needed", or that "was enough", is exact. With the other bids unchanged, the rules above take it at that price or more, and leave it at any less, ties included. No loser is told that they bid enough.
+- The price that a bid "needed", or that "was enough", is exact. Had just its price been different, the roc would have taken it at that price or more, and left it at any less, ties included. No loser is told that they bid enough. The price may be more than the keeper's purse, so they couldn't always have bid it.
 - Each auction moves the game on by one flight and clears the bids, and nothing changes a past flight. A family is on the shore from its first flight to its last, unless it has flown, and swims off just when it's left behind by its last.
 - A rival makes at most three bids, in their own name. They're for families on the shore, don't overlap, and are within the roc's limit and the rival's purse.
 - Every bid that a rival makes reaches the auction as it was made, and none is refused. The auction has your bids, and then Zubaida's, Hasan's and Sinbad's, and no others.
@@ -50,7 +50,7 @@ The proofs are about the numbers that the game works out, between reading a comm
 ## What's only tested
 - Reading a command and passing it to the game, which reason a refusal gives, and all that's printed.
 - Worths, rewards and scores.
-- Which legal bids a rival chooses, that it bids at all, and how it adjusts after a flight.
+- Which legal bids a rival chooses, that it bids at all, that it ignores what families are worth to you, and how it adjusts after a flight.
 - The rest of an island: its lifts, its clans, and each family's first and last flight.
 
 src/whole_game.tests plays generated games, and checks each flight's rows and the final scores against a plain model, which borrows the real islands and rivals. test/play_everything.py plays the built program with a bid on every group. It checks the winners against every load of the bids that are shown, and plays flights again at the needed price and at a coin less.
