@@ -138,3 +138,21 @@ test "any line is answered in whole lines" (seed: Int, verb: u8, rest: Text) {
   reply = sitting.respond(["", "bid ", "drop "][verb % 3] + rest)
   expect reply.is_empty() or reply.ends_with("\n")
 }
+
+fn after(seed: Int, lines: [Str]) -> Session {
+  var sitting = Session(Island(seed))
+  for line in lines { _ = sitting.respond(line) }
+  sitting
+}
+
+const unknown: Str = "I don't know that one. Type help for the commands.\n"
+
+test "a command with a number after it isn't a bid, though its letters can be bid on" {
+  var sitting = after(5, ["fly", "fly", "fly"])
+  for line in ["look 3", "FLY 30", "quit 1", "ideas 2"] { expect sitting.respond(line) == unknown }
+  expect sitting.respond("drop KLO") == "You have no bid on that group.\n"
+  expect sitting.respond("bid look 3")
+    == "You bid 3 for KLO: 11 tonnes, worth 45 to you, so you'd gain 42.\n"
+  expect sitting.respond("OLK 4")
+    == "You bid 4 for KLO: 11 tonnes, worth 45 to you, so you'd gain 41.\n"
+}
