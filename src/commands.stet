@@ -20,6 +20,12 @@ fn letters_of(words: [Text]) -> Text { words.join("").upper_ascii() }
 
 // Returns none for a blank line.
 pub fn parse(line: Str) -> Command? {
+  // The name of another command is never read as a group to bid on.
+  claim if succeeds and result is some(:bid(_, _)) {
+    unicode.words(line.lower_ascii())[0] is not "drop" | "worth" | "ideas" | "look" | "fly" | "help"
+      | "?" | "quit"
+  }
+
   words: List<Text> = unicode.words(line.lower_ascii()).map(word => "{word}")
   verb = try words.first()
   rest = words[1..]

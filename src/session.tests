@@ -1,4 +1,5 @@
-import ./samples { small_island }
+import ./island { Stay }
+import ./samples { family, small_island }
 
 test "the board shows the shore, the purses and the player's bids" {
   var sitting = Session(small_island())
@@ -155,4 +156,51 @@ test "a command with a number after it isn't a bid, though its letters can be bi
     == "You bid 3 for KLO: 11 tonnes, worth 45 to you, so you'd gain 42.\n"
   expect sitting.respond("OLK 4")
     == "You bid 4 for KLO: 11 tonnes, worth 45 to you, so you'd gain 41.\n"
+}
+
+// The names come from the help, so that a command that's added later is tried too.
+fn names_in_help() -> List<Text> {
+  usages = views.help.lines()[1..].map(line => line.trim().cut_text("  ").0)
+  usages.flat_map(usage => usage.split_text(", ").map(form => "{form.cut(' ').0}"))
+}
+
+expect names_in_help() == ["bid", "drop", "worth", "ideas", "look", "fly", "help", "quit"]
+
+// Every letter is a light family's, so any word that's taken for a group is one that can be bid on.
+fn alphabet_island() -> Island {
+  stays = "ABCDEFGHIJKLMNOPQRSTUVWXYZ".char_list()
+    .map(letter => Stay { family: family(letter, 1), first_flight: 1, last_flight: 1 })
+  Island.of(stays, [26])
+}
+
+type Coins = Int where 1 <= it <= 150
+type Tail = price(Coins) | group_and_price(Coins) | anything(Text)
+
+test "only bid places a bid, and a command that takes nothing is refused with more" (
+  capitals: u8,
+  gap: u8,
+  tail: Tail,
+) {
+  start = Session(alphabet_island())
+  space = [" ", "\t", "  ", "\u{a0}"][gap % 4]
+  rest = match tail {
+    :price(coins) => "{coins}"
+    :group_and_price(coins) => "AB {coins}"
+    :anything(text) => "{text}x"
+  }
+
+  for name in names_in_help().filter(name => name != "bid") {
+    typed = List
+      .filled_by(name.size, at => {
+        letter = name[at..at + 1]
+        if ((capitals >> at) & 1) == 1 { letter.upper_ascii() } else { "{letter}" }
+      })
+      .join("")
+
+    var sitting = copy start
+    reply = sitting.respond((if gap < 128 { "" } else { space }) + "{typed}{space}{rest}")
+    expect sitting.state.bids.is_empty()
+    expect sitting == start
+    expect (reply == unknown) == (name is "look" | "fly" | "ideas" | "quit")
+  }
 }
