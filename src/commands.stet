@@ -37,11 +37,12 @@ pub fn parse(line: Str) -> Command? {
     }
     "drop" => :drop(letters_of(rest))
     "worth" => :worth(letters_of(rest))
-    "ideas" if rest.is_empty() => :ideas
-    "look" if rest.is_empty() => :look
-    "fly" if rest.is_empty() => :fly
+    "ideas" | "look" | "fly" | "quit" if not rest.is_empty() => fail Mistake.unknown
+    "ideas" => :ideas
+    "look" => :look
+    "fly" => :fly
     "help" | "?" => :help
-    "quit" if rest.is_empty() => :quit
+    "quit" => :quit
     else => {
       // "AB 30" is short for "bid AB 30".
       [price] = rest else fail Mistake.unknown
