@@ -204,3 +204,16 @@ test "only bid places a bid, and a command that takes nothing is refused with mo
     expect (reply == unknown) == (name is "look" | "fly" | "ideas" | "quit")
   }
 }
+
+test "rivals who won with just enough stay as they were" {
+  var sitting = Session(Island(11))
+  expect sitting.respond("fly").lines()[6..12] == [
+    "WON   Hasan    E           5     15  just enough",
+    "WON   Sinbad   AB          8     46  just enough",
+    "lost  Zubaida  BCF        13     61  needed 62",
+    "lost  Zubaida  ADE        12     21  needed 61",
+    "Together, Hasan and Sinbad tie with Zubaida at 61, and win the tiebreak!",
+    "Zubaida grows bolder.",
+  ]
+  expect sitting.opponents[1..] == rivals.lineup[1..]
+}
