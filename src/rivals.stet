@@ -64,6 +64,17 @@ fn needed_percent(verdict: Verdict) -> Int {
 // A winner moves halfway down to what would have been enough. A loser moves halfway up to what
 // their nearest miss needed.
 pub fn Rival.learn(edit self, verdicts: [Verdict]) {
+  // Only overpaying makes a rival thriftier, and winning never makes one bolder.
+  claim if @boldness < old @boldness {
+    any verdict in verdicts {
+      verdict.bid.keeper == @keeper and verdict.has_won and verdict.bid.price > verdict.needed
+    }
+  }
+
+  claim if @boldness > old @boldness {
+    every verdict in verdicts { verdict.bid.keeper != @keeper or not verdict.has_won }
+  }
+
   own = verdicts.filter(verdict => verdict.bid.keeper == @keeper)
   if own.first_where(verdict => verdict.has_won) is some(win) {
     enough = needed_percent(win).clamp(30, @boldness)

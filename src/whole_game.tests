@@ -189,7 +189,20 @@ test "a whole game prints what the rules say" (seed: Int, flights: [Moves; 6]) {
 
     screen = sitting.respond("fly")
     verdicts = checked_rows(screen, mine + theirs, limit)
-    for edit rival in opponents { rival.learn(verdicts) }
+    for edit rival in opponents {
+      paid_just_enough = verdicts.any(verdict => {
+        verdict.bid.keeper == rival.keeper
+          and verdict.has_won
+          and verdict.bid.price == verdict.needed
+      })
+
+      if paid_just_enough {
+        expect not screen.contains("{rival.keeper.title} grows")
+      } else {
+        rival.learn(verdicts)
+      }
+    }
+
     for verdict in verdicts.filter(verdict => verdict.has_won) {
       bid = verdict.bid
       purses[Int(bid.keeper)] -= bid.price
