@@ -4,7 +4,6 @@
 - SPEC.md says that families must fly together, and also that family ties make some groups worth more. Are those the same ties? They're two here. A family is never split, and families of one clan are worth more in the same group.
 - What does a winner pay? Here it's the price that they bid, so the most money in bids is also the most money paid.
 - Should the report say when a needed price was more than the keeper had? It doesn't. On island 3, `A 140`, `fly`, `H 10` and `fly` say "needed 50" to a player with 10 coins.
-- Should a rival who won with "just enough" stay as they were? Often they grow thriftier, as Sinbad does if you pass the first flight of island 11.
 - Should small bids be credited whenever they beat a larger bid that's shown? They aren't if a winner had a still larger alternative, even a secret one, as on the third flight of island 9 if you only pass.
 
 ## Rules that must always hold
@@ -16,6 +15,7 @@
 6. My bids are sealed: no rival sees them before the roc has chosen.
 7. Every legal bid, mine or a rival's, reaches the auction as it was made, unless it's replaced or dropped.
 8. A line that begins with the name of a command other than `bid` never places a bid.
+9. A rival who won without overpaying is exactly as bold on the next flight.
 
 ## Other rules
 - If two loads pay the same, the one with more elephants flies. If that's equal too, the one with the earliest bid that the other lacks does. The player bids first, and then Zubaida, Hasan and Sinbad.
@@ -31,5 +31,5 @@
 - The roc lifts 9 to 13 tonnes. Six families arrive for the first flight and for the last, and three for each of the others.
 - Each keeper has a private worth for each family. Loners tend to be worth more, and so does every family to Hasan.
 - A rival makes up to three bids that don't overlap, at 30% to 90% of their worth rounded down, or its whole purse if that's less.
-- After a flight, a winning rival's percentage moves halfway down to the least whole one that would have been enough, and a loser's halfway up to what their nearest miss needed. So a rival who overpaid by under 1% of the worth, or lost only for want of coins, may stay as they were.
+- After a flight, the percentage of a rival who overpaid moves halfway down to the least whole one that would have been enough, and a loser's halfway up to what their nearest miss needed. So a rival who overpaid by under 1% of the worth, or lost only for want of coins, may stay as they were. No mood is printed for a rival who hasn't changed.
 - `quit` or the end of the input stops the game, and shows the scores so far without a winner. Bids that haven't flown are dropped.

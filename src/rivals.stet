@@ -61,8 +61,8 @@ fn needed_percent(verdict: Verdict) -> Int {
   (100 * verdict.needed).ceil_div(families.worth(verdict.bid.group, verdict.bid.keeper))
 }
 
-// A winner moves halfway down to what would have been enough. A loser moves halfway up to what
-// their nearest miss needed.
+// A winner who overpaid moves halfway down to what would have been enough. A loser moves halfway up
+// to what their nearest miss needed.
 pub fn Rival.learn(edit self, verdicts: [Verdict]) {
   // Only overpaying makes a rival thriftier, and winning never makes one bolder.
   claim if @boldness < old @boldness {
@@ -77,6 +77,7 @@ pub fn Rival.learn(edit self, verdicts: [Verdict]) {
 
   own = verdicts.filter(verdict => verdict.bid.keeper == @keeper)
   if own.first_where(verdict => verdict.has_won) is some(win) {
+    if win.bid.price <= win.needed { return }
     enough = needed_percent(win).clamp(30, @boldness)
     @boldness = (@boldness + enough) / 2
   } else if own.map(needed_percent).min() is some(nearest) {
