@@ -217,3 +217,25 @@ test "rivals who won with just enough stay as they were" {
   ]
   expect sitting.opponents[1..] == rivals.lineup[1..]
 }
+
+test "a loser who couldn't have bid the needed price is told what they had" {
+  var sitting = after(3, ["A 140"])
+  expect sitting.respond("fly").lines()[8..11] == [
+    "lost  Zubaida  AEF        11     64  needed 195, but had 150",
+    "lost  Zubaida  BC          8     19  needed 54",
+    "lost  Zubaida  D           5     11  needed 38",
+  ]
+  _ = sitting.respond("H 10")
+  expect sitting.respond("fly").lines()[7]
+    == "lost  You      H           5     10  needed 50, but had 10 (worth 30 to you)"
+}
+
+test "what a keeper had is their purse before paying, and all of it could have been bid" {
+  var sitting = after(1, ["A 112", "fly", "G 24", "C 5", "B 5"])
+  expect sitting.respond("fly").lines()[6..10] == [
+    "WON   You      G           3     24  just enough (worth 6 to you)",
+    "WON   Zubaida  BC          9     63  just enough",
+    "lost  You      C           4      5  needed 38 (worth 26 to you)",
+    "lost  You      B           5      5  needed 39, but had 38 (worth 24 to you)",
+  ]
+}
