@@ -69,8 +69,8 @@ fn winners_at(prices: [Int], loads: [Load]) -> List<Bool> {
   best.taken
 }
 
-// Checks a flight's table, and returns its rows.
-fn checked_rows(report: Str, bids: [Bid], limit: Int) -> List<Verdict> {
+// Checks a flight's table, and returns its rows. The purses are from before the flight.
+fn checked_rows(report: Str, bids: [Bid], limit: Int, purses: [Int]) -> List<Verdict> {
   loads = every_load(bids, limit)
   prices = bids.map(bid => Int(bid.price))
   has_won = winners_at(prices, loads)
@@ -93,7 +93,7 @@ fn checked_rows(report: Str, bids: [Bid], limit: Int) -> List<Verdict> {
     needed: Price = match words[5..] {
       ["just", "enough", ..] => bid.price
       ["needed", coins, ..] | [coins, "was", "enough", ..] =>
-        coins.to_int() else panic("not a price")
+        coins.trim_suffix(",").to_int() else panic("not a price")
       else => panic("not a remark")
     }
 
@@ -103,6 +103,15 @@ fn checked_rows(report: Str, bids: [Bid], limit: Int) -> List<Verdict> {
       expect winners_at(changed, loads)[at] == (price == needed)
     }
 
+    purse = purses[Int(bid.keeper)]
+    remark = if has_won[at] {
+      if needed == bid.price { "just enough" } else { "{needed} was enough" }
+    } else {
+      if needed <= purse { "needed {needed}" } else { "needed {needed}, but had {purse}" }
+    }
+
+    worth = if bid.keeper == :you { " (worth {worth_of(bid)} to you)" } else { "" }
+    expect words[5..].join(" ") == remark + worth
     verdicts.push(Verdict { bid, has_won: has_won[at], needed })
   }
 
@@ -188,7 +197,7 @@ test "a whole game prints what the rules say" (seed: Int, flights: [Moves; 6]) {
     }
 
     screen = sitting.respond("fly")
-    verdicts = checked_rows(screen, mine + theirs, limit)
+    verdicts = checked_rows(screen, mine + theirs, limit, purses)
     for edit rival in opponents {
       paid_just_enough = verdicts.any(verdict => {
         verdict.bid.keeper == rival.keeper

@@ -100,13 +100,15 @@ def play(seed, passes=0):
             replayed += 1
         earlier += [f"bid {group} {price}" for group, price in mine.items()] + ["fly"]
 
+        for result, who, _, price, remark in rows:
+            assert int(price) <= sum(paid for _, _, paid in won), screen
+            if result == "lost":
+                needed, had = re.match(r"needed (\d+)(?:, but had (\d+))?", remark).groups()
+                assert int(needed) > int(price), screen
+                assert had == (str(purses[who]) if int(needed) > purses[who] else None), screen
         for who, _, price in won:
             purses[who] -= price
             assert purses[who] >= 0, screen
-        for result, _, _, price, remark in rows:
-            assert int(price) <= sum(paid for _, _, paid in won), screen
-            if result == "lost":
-                assert int(re.match(r"needed (\d+)", remark)[1]) > int(price), screen
 
     assert game.wait() == 0
     return replayed
