@@ -3,7 +3,6 @@
 ## Open questions
 - SPEC.md says that families must fly together, and also that family ties make some groups worth more. Are those the same ties? They're two here. A family is never split, and families of one clan are worth more in the same group.
 - What does a winner pay? Here it's the price that they bid, so the most money in bids is also the most money paid.
-- Should the report say when a needed price was more than the keeper had? It doesn't. On island 3, `A 140`, `fly`, `H 10` and `fly` say "needed 50" to a player with 10 coins.
 - Should small bids be credited whenever they beat a larger bid that's shown? They aren't if a winner had a still larger alternative, even a secret one, as on the third flight of island 9 if you only pass.
 
 ## Rules that must always hold
@@ -16,6 +15,7 @@
 7. Every legal bid, mine or a rival's, reaches the auction as it was made, unless it's replaced or dropped.
 8. A line that begins with the name of a command other than `bid` never places a bid.
 9. A rival who won without overpaying is exactly as bold on the next flight.
+10. A losing bid says "but had" just when its keeper couldn't have bid the needed price, and gives the purse that they really had.
 
 ## Other rules
 - If two loads pay the same, the one with more elephants flies. If that's equal too, the one with the earliest bid that the other lacks does. The player bids first, and then Zubaida, Hasan and Sinbad.
@@ -23,7 +23,7 @@
 - A second bid on a group replaces the first, and counts as the later bid. Bids don't carry over to the next flight.
 - A bid on a group that's too heavy for this flight is refused. Letters may be in any order or case, and a repeated one counts once.
 - A command's name is the whole of a line's first word, in either case. `look`, `fly`, `ideas` or `quit` with anything after it is refused as unknown, and changes nothing. Any word that isn't a command, and then a number, is a bid, as `OLK 4` and `looks 4` are. So is `bid look 4`.
-- A keeper's own alternatives compete too, so "needed" includes outbidding them. It may be more than the keeper's purse.
+- A keeper's own alternatives compete too, so "needed" includes outbidding them. If it's more than the keeper's purse before the flight was paid for, their row adds that purse, as in "needed 50, but had 10".
 - A flight's report shows all of the player's bids, and all those of each rival who lost. Of a rival who won, it shows just the winning bid.
 - If the flight's highest bid, shown or not, is from a keeper who lost and is above every winning bid, the report says that the winners beat that keeper together. If they only paid as much, it says that they won the tiebreak.
 - What a rescue is worth is paid at the end of the game, so it can't be bid. Equal scores tie.

@@ -83,8 +83,9 @@ pub type Refusal =
   | cannot_afford(purse: Int)
   | no_such_bid
 
-// How one bid did, and the least price at which it would have won.
-pub data Verdict { bid: Bid, has_won: Bool, needed: Price }
+// How one bid did, the least price at which it would have won, and the most that its keeper could
+// have bid, which is their purse before the flight was paid for.
+pub data Verdict { bid: Bid, has_won: Bool, needed: Price, purse: Int }
 
 pub data Outcome {
   verdicts: List<Verdict>,
@@ -281,12 +282,13 @@ pub fn Game.fly(edit self) -> Outcome {
   claim (old @won).is_prefix_of(@won)
   claim auction.is_chosen(@won[earlier..], old @bids, (old @island).lifts[old @flights_flown])
 
-  // Every bid gets a verdict, which says whether it flew and what it needed.
+  // Every bid gets a verdict, which says whether it flew, what it needed and what its keeper had.
   claim result.verdicts.size == (old @bids).size
   claim every at, verdict in result.verdicts {
     verdict.bid == (old @bids)[at]
       and verdict.has_won == @won[earlier..].has(verdict.bid)
       and auction.is_needed_price(verdict.needed, verdict.bid, old @bids, result.limit)
+      and verdict.purse == starting_purse - spent(old @won, verdict.bid.keeper)
   }
 
   claim result.limit == (old @island).lifts[old @flights_flown]
@@ -313,7 +315,7 @@ pub fn Game.fly(edit self) -> Outcome {
   winners = auction.best_load(@bids, limit)
   verdicts = @bids.map(bid => {
     needed = auction.least_winning_price(bid, @bids, limit)
-    Verdict { bid, has_won: winners.has(bid), needed }
+    Verdict { bid, has_won: winners.has(bid), needed, purse: @purse(bid.keeper) }
   })
 
   swimmers = @shore().filter(family => {

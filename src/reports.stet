@@ -32,7 +32,11 @@ fn lift_off(outcome: Outcome) -> Text {
 fn remark(verdict: Verdict) -> Text {
   bid = verdict.bid
   worth = if bid.keeper == :you { " (worth {families.worth(bid.group, :you)} to you)" } else { "" }
-  if not verdict.has_won { return "needed {verdict.needed}{worth}" }
+  if not verdict.has_won {
+    shortfall = if verdict.needed > verdict.purse { ", but had {verdict.purse}" } else { "" }
+    return "needed {verdict.needed}{shortfall}{worth}"
+  }
+
   if verdict.needed == bid.price {
     "just enough{worth}"
   } else {

@@ -16,7 +16,12 @@ test "a rival bids a share of what its favorite groups are worth, as far as its 
 }
 
 fn verdict(keeper: Keeper, has_won: Bool, needed: auction.Price) -> Verdict {
-  Verdict { bid: Bid { keeper, group: [family('A', 3, 100)], price: 60 }, has_won, needed }
+  Verdict {
+    bid: Bid { keeper, group: [family('A', 3, 100)], price: 60 },
+    has_won,
+    needed,
+    purse: 150,
+  }
 }
 
 fn boldness_after(verdicts: [Verdict]) -> Int {

@@ -78,10 +78,11 @@ fn Session.hold_auction(edit self) -> Outcome {
   claim before.won.is_prefix_of(@state.won)
   claim auction.is_chosen(@state.won[before.won.size..], bids, before.limit())
 
-  // What goes on to the report and to the rivals is each bid's true result and needed price.
+  // What goes on to the report and to the rivals is each bid's true result, needed price and purse.
   claim every verdict in result.verdicts {
     verdict.has_won == @state.won[before.won.size..].has(verdict.bid)
       and auction.is_needed_price(verdict.needed, verdict.bid, bids, before.limit())
+      and verdict.purse == game.starting_purse - game.spent(before.won, verdict.bid.keeper)
   }
 
   for at, rival in @opponents {

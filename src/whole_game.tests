@@ -112,7 +112,7 @@ fn checked_rows(report: Str, bids: [Bid], limit: Int, purses: [Int]) -> List<Ver
 
     worth = if bid.keeper == :you { " (worth {worth_of(bid)} to you)" } else { "" }
     expect words[5..].join(" ") == remark + worth
-    verdicts.push(Verdict { bid, has_won: has_won[at], needed })
+    verdicts.push(Verdict { bid, has_won: has_won[at], needed, purse })
   }
 
   verdicts
