@@ -239,3 +239,32 @@ test "what a keeper had is their purse before paying, and all of it could have b
     "lost  You      B           5      5  needed 39, but had 38 (worth 24 to you)",
   ]
 }
+
+test "small bidders are credited, though one of them had a larger bid that's secret" {
+  var sitting = after(9, ["fly", "fly"])
+  expect sitting.respond("fly").lines()[6..12] == [
+    "WON   Hasan    L           5     24  21 was enough",
+    "WON   Sinbad   J           5     23  20 was enough",
+    "lost  Zubaida  JK          8     28  needed 48, but had 28",
+    "lost  Zubaida  DL          9     25  needed 48, but had 28",
+    "lost  Zubaida  AI          7     11  needed 48, but had 28",
+    "Together, Hasan and Sinbad beat Zubaida, 47 to 28!",
+  ]
+}
+
+test "so are they when the larger bid is the player's own" {
+  var sitting = after(1, ["A 32", "BD 53"])
+  expect sitting.respond("fly").lines().has("Together, you and Hasan beat Zubaida, 58 to 52!")
+}
+
+test "they aren't when the loser only bid as much as a winner did" {
+  var sitting = Session(Island(1409))
+  expect sitting.respond("fly").lines()[6..12] == [
+    "WON   Zubaida  F           5     36  just enough",
+    "WON   Hasan    C           3     13  11 was enough",
+    "lost  Sinbad   AB          6     36  needed 37",
+    "lost  Sinbad   F           5     34  needed 37",
+    "lost  Sinbad   D           5     12  needed 37",
+    "Hasan grows thriftier. Sinbad grows bolder.",
+  ]
+}
