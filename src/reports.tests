@@ -46,7 +46,7 @@ test "small bids that only equal a large one are said to win on the tiebreak" {
 type Extra = Int where 0 <= it <= 2
 type Offers = [(u8, Extra); 6]
 
-test "an upset names the winners and the top bidder, and says how they won" (offers: Offers) {
+test "an upset names the winners and the top loser, and says how they won" (offers: Offers) {
   groups = ["A", "B", "C", "D", "AB", "AC", "BC", "CD"]
   var state = Game(small_island())
   for at, (pick, extra) in offers {
@@ -60,20 +60,24 @@ test "an upset names the winners and the top bidder, and says how they won" (off
   names: List<Text> = ["you", "Zubaida", "Hasan", "Sinbad"]
   winners = listed(state.won.map(bid => names[Int(bid.keeper)]))
   paid = state.won.sum(bid => bid.price)
-  highest = bids.filter(bid => bids.all(other => other.price <= bid.price))
-  true_lines = highest
-    .filter(bid => state.won.all(won => won.keeper != bid.keeper and won.price < bid.price))
-    .map(bid => {
-      loser = names[Int(bid.keeper)]
-      if paid > bid.price {
-        "Together, {winners} beat {loser}, {paid} to {bid.price}!\n"
-      } else {
-        "Together, {winners} tie with {loser} at {paid}, and win the tiebreak!\n"
-      }
-    })
+  beaten = bids.filter(bid => {
+    state.won.all(won => won.keeper != bid.keeper and won.price < bid.price)
+  })
 
-  // It may be left out only if one of the highest bids makes no upset.
-  expect true_lines.has(line) or (line == "" and true_lines.size < highest.size)
+  highest = beaten.filter(bid => beaten.all(other => other.price <= bid.price))
+  expect line == match highest {
+    [] => ""
+    [first, ..] if paid > first.price =>
+      "Together, {winners} beat {names[Int(first.keeper)]}, {paid} to {first.price}!\n"
+    [first, ..] =>
+      "Together, {winners} tie with {names[Int(first.keeper)]} at {paid}, and win the tiebreak!\n"
+  }
+}
+
+test "of equal losing bids, the earliest is the one that was beaten" {
+  (first, second) = each((Keeper.zubaida, Keeper.sinbad), (Keeper.sinbad, Keeper.zubaida))
+  (_, outcome) = played([(:you, "A", 9), (first, "AB", 12), (:hasan, "B", 9), (second, "CD", 12)])
+  expect upset(outcome) == "Together, you and Hasan beat {first.title}, 18 to 12!\n"
 }
 
 test "a flight may have no bids" {

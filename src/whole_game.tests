@@ -118,6 +118,32 @@ fn checked_rows(report: Str, bids: [Bid], limit: Int, purses: [Int]) -> List<Ver
   verdicts
 }
 
+// This is worked out from the rows that were printed, so the line can't give away a secret bid.
+fn check_upset(report: Str, rows: [Verdict]) {
+  won = rows.filter(row => row.has_won).map(row => row.bid)
+  var highest = won.map(bid => Int(bid.price)).max() else 0, loser: Keeper? = none
+  for row in rows {
+    if row.bid.price > highest and won.all(bid => bid.keeper != row.bid.keeper) {
+      highest = row.bid.price
+      loser = row.bid.keeper
+    }
+  }
+
+  lines = report.lines().filter(line => line.starts_with("Together, "))
+  expect lines.size == Int(loser is not none)
+  if loser is some(keeper) {
+    name = if keeper == :you { "you" } else { keeper.title }
+    paid = won.sum(bid => bid.price)
+    ending = if paid == highest {
+      " tie with {name} at {paid}, and win the tiebreak!"
+    } else {
+      " beat {name}, {paid} to {highest}!"
+    }
+
+    expect lines[0].ends_with(ending)
+  }
+}
+
 // A group is up to three families, by their places on the shore. Matching a rival makes for ties.
 type Picks = [u8; 3]
 type Coins = Int where 0 <= it <= 90
@@ -198,6 +224,7 @@ test "a whole game prints what the rules say" (seed: Int, flights: [Moves; 6]) {
 
     screen = sitting.respond("fly")
     verdicts = checked_rows(screen, mine + theirs, limit, purses)
+    check_upset(screen, verdicts)
     for edit rival in opponents {
       paid_just_enough = verdicts.any(verdict => {
         verdict.bid.keeper == rival.keeper
