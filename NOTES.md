@@ -3,7 +3,6 @@
 ## Open questions
 - SPEC.md says that families must fly together, and also that family ties make some groups worth more. Are those the same ties? They're two here. A family is never split, and families of one clan are worth more in the same group.
 - What does a winner pay? Here it's the price that they bid, so the most money in bids is also the most money paid.
-- Should small bids be credited whenever they beat a larger bid that's shown? They aren't if a winner had a still larger alternative, even a secret one, as on the third flight of island 9 if you only pass.
 
 ## Rules that must always hold
 1. The roc takes the bids that bring in the most money that it can lift, and is never overloaded.
@@ -25,7 +24,7 @@
 - A command's name is the whole of a line's first word, in either case. `look`, `fly`, `ideas` or `quit` with anything after it is refused as unknown, and changes nothing. Any word that isn't a command, and then a number, is a bid, as `OLK 4` and `looks 4` are. So is `bid look 4`.
 - A keeper's own alternatives compete too, so "needed" includes outbidding them. If it's more than the keeper's purse before the flight was paid for, their row adds that purse, as in "needed 50, but had 10".
 - A flight's report shows all of the player's bids, and all those of each rival who lost. Of a rival who won, it shows just the winning bid.
-- If the flight's highest bid, shown or not, is from a keeper who lost and is above every winning bid, the report says that the winners beat that keeper together. If they only paid as much, it says that they won the tiebreak.
+- Of the keepers who won nothing on a flight, take the highest bid, or the earliest if several are equal. If it's above every winning price, the report says that the winners beat that keeper together. If they only paid as much, it says that they won the tiebreak. A winner's other bids play no part, even the player's.
 - What a rescue is worth is paid at the end of the game, so it can't be bid. Equal scores tie.
 - A family waits for two or three flights, or until the last one, and then swims off. That costs nobody anything.
 - The roc lifts 9 to 13 tonnes. Six families arrive for the first flight and for the last, and three for each of the others.

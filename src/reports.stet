@@ -72,12 +72,13 @@ fn in_sentence(keeper: Keeper) -> Text {
   if keeper == :you { "you" } else { keeper.title }
 }
 
-// Points out a keeper who bid more than any winner did, and still lost.
+// Points out a keeper who bid more than any winner paid, and still won nothing. Of equal bids, it
+// takes the earliest. The winners' other bids play no part, as they may be secret.
 fn upset(outcome: Outcome) -> Text {
   winners = outcome.winners()
-  bids = outcome.verdicts.map(verdict => verdict.bid)
+  bids = outcome.verdicts.map(verdict => verdict.bid).filter(bid => not outcome.has_won(bid.keeper))
   largest = bids.max_by(bid => bid.price) else return ""
-  if outcome.has_won(largest.keeper) or winners.any(bid => bid.price == largest.price) { return "" }
+  if winners.any(bid => bid.price >= largest.price) { return "" }
   names = listed(winners.map(bid => in_sentence(bid.keeper)))
   loser = in_sentence(largest.keeper)
   paid = auction.takings(winners)
