@@ -1,9 +1,5 @@
 # Notes
 
-## Open questions
-- SPEC.md says that families must fly together, and also that family ties make some groups worth more. Are those the same ties? They're two here. A family is never split, and families of one clan are worth more in the same group.
-- What does a winner pay? Here it's the price that they bid, so the most money in bids is also the most money paid.
-
 ## Rules that must always hold
 1. The roc takes the bids that bring in the most money that it can lift, and is never overloaded.
 2. A keeper wins at most one group on a flight, and gets the whole of it.
@@ -17,6 +13,7 @@
 10. A losing bid says "but had" just when its keeper couldn't have bid the needed price, and gives the purse that they really had.
 
 ## Other rules
+- Families and clans are different ties. A family is never split, but a clan may be.
 - If two loads pay the same, the one with more elephants flies. If that's equal too, the one with the earliest bid that the other lacks does. The player bids first, and then Zubaida, Hasan and Sinbad.
 - A price is a whole number of coins, from 1 to the keeper's purse. Each alternative may be for the whole purse, since only one can win.
 - A second bid on a group replaces the first, and counts as the later bid. Bids don't carry over to the next flight.

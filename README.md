@@ -25,9 +25,11 @@ Bid on as many groups of families as you like, and then type `fly`. The roc take
 
 - A family is worth 50% more for each other family of its clan in the same group. `worth AB` sizes up a group, `ideas` lists your best ones, and `help` has the other commands.
 - Everyone has 150 coins for the whole game, and a winner pays what they bid. Your score is what's left, plus what the groups that you rescued are worth to you.
+- A losing bid shows the price that it needed. If its keeper couldn't have bid that much, it shows their purse too, as in "needed 50, but had 10".
 - Zubaida bids on large groups, Hasan on small ones, and Sinbad in between. They bid more after losing, and less after overpaying.
 
 ## What's proved
+- A line whose first word is the name of a command other than `bid` is never read as a bid. Splitting the line into words is only tested.
 - A bid is taken if, and only if, its families are on the shore, the roc can lift them, and its price is from 1 to the keeper's purse. A refusal changes nothing.
 - A new bid is for just the families and the price that were named, and goes last. It replaces its keeper's earlier bid on that group, and all the others stay as they were. Dropping a bid removes that one alone.
 - The accepted bids are whole bids that were placed, and the roc can lift them. No other such choice pays more.
@@ -36,21 +38,23 @@ Bid on as many groups of families as you like, and then type `fly`. The roc take
 - No elephant flies twice, on one flight or across the game, and none flies without its whole family. An elephant is known by its name, and no seed makes an island that has a name twice.
 - A purse is 150 coins less its keeper's winning bids, and never goes below zero.
 - The price that a bid "needed", or that "was enough", is exact. Had just its price been different, the roc would have taken it at that price or more, and left it at any less, ties included. No loser is told that they bid enough. The price may be more than the keeper's purse, so they couldn't always have bid it.
+- The purse that goes to the report with each bid is its keeper's, from before the flight was paid for. When "but had" is printed is only tested.
 - Each auction moves the game on by one flight and clears the bids, and nothing changes a past flight. A family is on the shore from its first flight to its last, unless it has flown, and swims off just when it's left behind by its last.
 - A rival makes at most three bids, in their own name. They're for families on the shore, don't overlap, and are within the roc's limit and the rival's purse.
 - Every bid that a rival makes reaches the auction as it was made, and none is refused. The auction has your bids, and then Zubaida's, Hasan's and Sinbad's, and no others.
+- Given a flight's results, a rival grows thriftier only if they won and paid more than they needed, and never grows bolder if they won. So one who won without overpaying stays exactly as bold. That they're given those results is only tested.
 - Bids are sealed. A rival's bids are the same whatever anyone else has bid for that flight, and nothing that you type before `fly` changes a rival. You can only bid as yourself.
 
-The proofs are about the numbers that the game works out, between reading a command and printing the reply. They cover the steps that finish, and don't show that the game can't crash.
+But for the first, the proofs are about the numbers that the game works out, between reading a command and printing the reply. They cover the steps that finish, and don't show that the game can't crash.
 
 ## What's checked as it's built or run
 - The build stops if a name for an elephant is listed twice.
 - That no two families have the same letter is checked whenever an island is made.
 
 ## What's only tested
-- Reading a command and passing it to the game, which reason a refusal gives, and all that's printed.
+- The rest of reading a command, passing it to the game, which reason a refusal gives, and all that's printed, including the "Together" line.
 - Worths, rewards and scores.
-- Which legal bids a rival chooses, that it bids at all, that it ignores what families are worth to you, and how it adjusts after a flight.
+- Which legal bids a rival chooses, that it bids at all, that it ignores what families are worth to you, and whether and how far it adjusts after losing or overpaying.
 - The rest of an island: its lifts, its clans, and each family's first and last flight.
 
-src/whole_game.tests plays generated games, and checks each flight's rows and the final scores against a plain model, which borrows the real islands and rivals. test/play_everything.py plays the built program with a bid on every group. It checks the winners against every load of the bids that are shown, and plays flights again at the needed price and at a coin less.
+src/whole_game.tests plays generated games, and checks each flight's rows, its "Together" line and the final scores against a plain model, which borrows the real islands and rivals. test/play_everything.py plays the built program with a bid on every group. It checks the winners against every load of the bids that are shown, and plays flights again at the needed price and at a coin less.
