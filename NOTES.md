@@ -11,21 +11,32 @@
 8. A line that begins with the name of a command other than `bid` never places a bid.
 9. A rival who won without overpaying is exactly as bold on the next flight.
 10. A losing bid says "but had" just when its keeper couldn't have bid the needed price, and gives the purse that they really had.
+11. Winning a group raises a keeper's reward by exactly what it was worth to them when they bid.
+12. The same families in a camp bring the same reward, however they were split among flights, and in whatever order they came.
+13. What `ahead` shows comes true: the next flight has that lift, and its shore has just those families, less any that flew.
 
 ## Other rules
 - Families and clans are different ties. A family is never split, but a clan may be.
+- The families that a keeper has won are their camp. Their reward is what the whole camp is worth to them as one group. Other keepers' camps don't count, and loners have no kin.
+- A group is worth to a keeper what winning it would add to their reward. A flight's report, and the rivals' adjusting after it, use worths as they were when the bids were made, even for the losing bids of a keeper who won.
+- In the shore's table, a family with kin in the player's camp shows its own worth and the extra, as in `22+45`.
+- Between the table and the purses, each clan that has a family on the shore and one in any camp gets a line, as in "Teak kin in camp: You E, Hasan F". Clans go in the table's order, and keepers in the purses'.
+- After a flight's rows and any "Together" line, and before the water rises, each winner gets a line for each clan in which arrivals join kin in their camp, as in "Reunion in your camp: D with EF (Marula)." They go by the rows' order, and then by letter.
+- The standings, at `camps`, `quit` and the end, give each camp's letters in order, with a space between clans and each loner apart, as in `ABC I`. An empty camp is `-`.
+- `ahead` gives the next flight's lift, and the shore's table as it would be then if nobody flew now, with no kin lines. Its "last chance" speaks of that flight, and its newcomers can't be bid on early. On the sixth flight it only says "This is the last flight."
+- `ahead` and `camps` change nothing, and leave the player's bids standing.
 - If two loads pay the same, the one with more elephants flies. If that's equal too, the one with the earliest bid that the other lacks does. The player bids first, and then Zubaida, Hasan and Sinbad.
 - A price is a whole number of coins, from 1 to the keeper's purse. Each alternative may be for the whole purse, since only one can win.
 - A second bid on a group replaces the first, and counts as the later bid. Bids don't carry over to the next flight.
 - A bid on a group that's too heavy for this flight is refused. Letters may be in any order or case, and a repeated one counts once.
-- A command's name is the whole of a line's first word, in either case. `look`, `fly`, `ideas` or `quit` with anything after it is refused as unknown, and changes nothing. Any word that isn't a command, and then a number, is a bid, as `OLK 4` and `looks 4` are. So is `bid look 4`.
+- A command's name is the whole of a line's first word, in either case. `look`, `ahead`, `camps`, `fly`, `ideas` or `quit` with anything after it is refused as unknown, and changes nothing. Any word that isn't a command, and then a number, is a bid, as `OLK 4` and `looks 4` are. So is `bid look 4`.
 - A keeper's own alternatives compete too, so "needed" includes outbidding them. If it's more than the keeper's purse before the flight was paid for, their row adds that purse, as in "needed 50, but had 10".
 - A flight's report shows all of the player's bids, and all those of each rival who lost. Of a rival who won, it shows just the winning bid.
 - Of the keepers who won nothing on a flight, take the highest bid, or the earliest if several are equal. If it's above every winning price, the report says that the winners beat that keeper together. If they only paid as much, it says that they won the tiebreak. A winner's other bids play no part, even the player's.
-- What a rescue is worth is paid at the end of the game, so it can't be bid. Equal scores tie.
+- A reward is paid at the end of the game, so it can't be bid. Equal scores tie.
 - A family waits for two or three flights, or until the last one, and then swims off. That costs nobody anything.
 - The roc lifts 9 to 13 tonnes. Six families arrive for the first flight and for the last, and three for each of the others.
 - Each keeper has a private worth for each family. Loners tend to be worth more, and so does every family to Hasan.
-- A rival makes up to three bids that don't overlap, at 30% to 90% of their worth rounded down, or its whole purse if that's less.
+- A rival makes up to three bids that don't overlap, at 30% to 90% of their worth rounded down, or its whole purse if that's less. It goes by its own camp, and doesn't look ahead.
 - After a flight, the percentage of a rival who overpaid moves halfway down to the least whole one that would have been enough, and a loser's halfway up to what their nearest miss needed. So a rival who overpaid by under 1% of the worth, or lost only for want of coins, may stay as they were. No mood is printed for a rival who hasn't changed.
 - `quit` or the end of the input stops the game, and shows the scores so far without a winner. Bids that haven't flown are dropped.
