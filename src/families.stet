@@ -20,7 +20,7 @@ pub spec fn namesakes(elephants: [Elephant], name: Text) -> Int {
   elephants.count(elephant => elephant.name == name)
 }
 
-// A family is worth this much more for each of its kin in the same group.
+// A family is worth this much more for each of its kin in the same camp.
 pub const kin_bonus_percent = 50
 
 pub fn Family.tonnes(self) -> Int { @elephants.sum(elephant => elephant.tonnes) }
@@ -41,12 +41,17 @@ pub fn tonnes(group: [Family]) -> Int {
 
 pub fn head_count(group: [Family]) -> Int { group.sum(family => family.elephants.size) }
 
-// What the keeper gets for rescuing the whole group on one flight.
-pub fn worth(group: [Family], keeper: Keeper) -> Int {
-  group.sum(family => {
-    kin = group.count(other => family.is_kin_of(other))
+// What the keeper gets for ending the game with these families in their camp.
+pub fn reward(camp: [Family], keeper: Keeper) -> Int {
+  camp.sum(family => {
+    kin = camp.count(other => family.is_kin_of(other))
     family.worths[Int(keeper)] * (100 + kin * kin_bonus_percent) / 100
   })
+}
+
+// What winning the group would add to the reward of a keeper who has this camp.
+pub fn worth(group: [Family], camp: [Family], keeper: Keeper) -> Int {
+  reward(camp + group, keeper) - reward(camp, keeper)
 }
 
 // The group's name, such as "ACD".

@@ -5,16 +5,28 @@ test "kin are worth more together, and strangers and loners aren't" {
   b = family('B', 3, 20, "Baobab")
   c = family('C', 3, 30, "Baobab")
   stranger = family('D', 3, 40, "Marula")
-  expect worth([a], :you) == 10
-  expect worth([a, b], :you) == 45
-  expect worth([a, b, c], :you) == 120
-  expect worth([a, b, stranger], :you) == 85
-  expect worth([family('E', 5, 10), family('F', 5, 20)], :you) == 30
+  expect reward([a], :you) == 10
+  expect reward([a, b], :you) == 45
+  expect reward([a, b, c], :you) == 120
+  expect reward([a, b, stranger], :you) == 85
+  expect reward([family('E', 5, 10), family('F', 5, 20)], :you) == 30
+}
+
+test "a group is worth what it adds to a camp, where only its own kin count" {
+  a = family('A', 4, 10, "Baobab")
+  b = family('B', 3, 20, "Baobab")
+  c = family('C', 3, 30, "Baobab")
+  expect worth([a, b], [], :you) == 45
+  expect worth([b], [a], :you) == 35
+  expect worth([c], [a, b], :you) == 75
+  expect worth([b, c], [a], :you) == 110
+  expect worth([b], [family('D', 3, 40, "Marula")], :you) == 20
+  expect worth([family('E', 5, 10)], [family('F', 5, 20)], :you) == 10
 }
 
 test "each keeper has their own worth for a family" {
   group = [Family { ..family('A', 3), worths: [2, 4, 6, 8] }]
-  expect Keeper.all.map(keeper => worth(group, keeper)) == [2, 4, 6, 8]
+  expect Keeper.all.map(keeper => reward(group, keeper)) == [2, 4, 6, 8]
 }
 
 test "a group weighs as much as all of its elephants" {

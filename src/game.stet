@@ -83,9 +83,12 @@ pub type Refusal =
   | cannot_afford(purse: Int)
   | no_such_bid
 
-// How one bid did, the least price at which it would have won, and the most that its keeper could
-// have bid, which is their purse before the flight was paid for.
-pub data Verdict { bid: Bid, has_won: Bool, needed: Price, purse: Int }
+// How one bid did, and the least price at which it would have won. The purse and the camp are its
+// keeper's as they were when the bid was made, before the flight.
+pub data Verdict { bid: Bid, has_won: Bool, needed: Price, purse: Int, camp: List<Family> }
+
+// What the group was worth to its keeper when they bid.
+pub fn Verdict.worth(self) -> Int { families.worth(@bid.group, @camp, @bid.keeper) }
 
 pub data Outcome {
   verdicts: List<Verdict>,
@@ -123,10 +126,13 @@ pub fn Game.purse(self, keeper: Keeper) -> Int {
   starting_purse - @won.sum(bid => if bid.keeper == keeper { bid.price } else { 0 })
 }
 
-// What the keeper's rescues are worth. It's paid when the game ends, so it can't be bid.
-pub fn Game.reward(self, keeper: Keeper) -> Int {
-  @won.filter(bid => bid.keeper == keeper).sum(bid => families.worth(bid.group, keeper))
+// The families that the keeper has won, in the order that they came.
+pub fn Game.camp(self, keeper: Keeper) -> List<Family> {
+  @won.filter(bid => bid.keeper == keeper).flat_map(bid => bid.group)
 }
+
+// What the keeper's camp is worth. It's paid when the game ends, so it can't be bid.
+pub fn Game.reward(self, keeper: Keeper) -> Int { families.reward(@camp(keeper), keeper) }
 
 pub fn Game.score(self, keeper: Keeper) -> Int { @purse(keeper) + @reward(keeper) }
 
@@ -315,7 +321,13 @@ pub fn Game.fly(edit self) -> Outcome {
   winners = auction.best_load(@bids, limit)
   verdicts = @bids.map(bid => {
     needed = auction.least_winning_price(bid, @bids, limit)
-    Verdict { bid, has_won: winners.has(bid), needed, purse: @purse(bid.keeper) }
+    Verdict {
+      bid,
+      has_won: winners.has(bid),
+      needed,
+      purse: @purse(bid.keeper),
+      camp: @camp(bid.keeper),
+    }
   })
 
   swimmers = @shore().filter(family => {

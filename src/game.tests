@@ -20,6 +20,17 @@ test "winners pay their bids and get their groups, and losers pay nothing" {
   expect game.is_over()
 }
 
+test "kin bring the same reward whichever comes first, but only to a keeper who has both" {
+  (first, second) = each(("A", "B"), ("B", "A"))
+  keeper = each(Keeper.you, Keeper.hasan)
+  var game = Game(small_island())
+  _ = game.place(:you, first, 5)
+  _ = game.fly()
+  _ = game.place(keeper, second, 5)
+  _ = game.fly()
+  expect game.reward(:you) + game.reward(:hasan) == if keeper == :you { 45 } else { 30 }
+}
+
 test "a bid that can't be honored is refused" {
   var game = Game(small_island())
   expect game.place(:you, "", 5) fails :no_families

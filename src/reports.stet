@@ -31,7 +31,7 @@ fn lift_off(outcome: Outcome) -> Text {
 
 fn remark(verdict: Verdict) -> Text {
   bid = verdict.bid
-  worth = if bid.keeper == :you { " (worth {families.worth(bid.group, :you)} to you)" } else { "" }
+  worth = if bid.keeper == :you { " (worth {verdict.worth()} to you)" } else { "" }
   if not verdict.has_won {
     shortfall = if verdict.needed > verdict.purse { ", but had {verdict.purse}" } else { "" }
     return "needed {verdict.needed}{shortfall}{worth}"
@@ -109,9 +109,9 @@ pub fn mood(keeper: Keeper, boldness_gained: Int) -> Text? {
 pub fn standings(state: Game) -> Text {
   var rows: List<List<Text>> = [["Keeper", "Elephants", "Reward", "Purse", "Score"]]
   for keeper in Keeper.all.sorted_by(keeper => -state.score(keeper)) {
-    rescued = state.won.filter(bid => bid.keeper == keeper).flat_map(bid => bid.group)
+    camp = state.camp(keeper)
     numbers = [
-      families.head_count(rescued),
+      families.head_count(camp),
       state.reward(keeper),
       state.purse(keeper),
       state.score(keeper),

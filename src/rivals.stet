@@ -21,7 +21,7 @@ pub const lineup: List<Rival> = [
 const alternatives = 3
 
 fn Rival.price(self, group: [Family], purse: Int) -> Int {
-  min(families.worth(group, @keeper) * @boldness / 100, purse)
+  min(families.worth(group, [], @keeper) * @boldness / 100, purse)
 }
 
 // Bids on the groups that the rival would pay most for, and when the purse runs low, the lightest
@@ -58,7 +58,7 @@ pub fn Rival.bids(self, shore: [Family], limit: Int, purse: Int) -> List<Bid> {
 }
 
 fn needed_percent(verdict: Verdict) -> Int {
-  (100 * verdict.needed).ceil_div(families.worth(verdict.bid.group, verdict.bid.keeper))
+  (100 * verdict.needed).ceil_div(families.worth(verdict.bid.group, [], verdict.bid.keeper))
 }
 
 // A winner who overpaid moves halfway down to what would have been enough. A loser moves halfway up

@@ -21,6 +21,7 @@ fn verdict(keeper: Keeper, has_won: Bool, needed: auction.Price) -> Verdict {
     has_won,
     needed,
     purse: 150,
+    camp: [],
   }
 }
 
@@ -43,7 +44,7 @@ test "a rival's bids are legal, and never more than the group is worth" (seed: I
   for rival in lineup {
     for bid in rival.bids(state.shore(), state.limit(), min(Int(purse), game.starting_purse)) {
       expect state.place(rival.keeper, families.letters(bid.group), bid.price) == bid
-      expect bid.price <= purse and bid.price < families.worth(bid.group, rival.keeper)
+      expect bid.price <= purse and bid.price < families.worth(bid.group, [], rival.keeper)
     }
   }
 }
@@ -57,7 +58,7 @@ test "a rival with coins does bid, at 30% to 90% of the worth, or else the whole
   rival = Rival { ..lineup[each(0..3)], boldness }
   bids = rival.bids(state.shore(), state.limit(), purse)
   for bid in bids {
-    worth = families.worth(bid.group, rival.keeper)
+    worth = families.worth(bid.group, [], rival.keeper)
     expect bid.price <= worth * 90 / 100 and (bid.price >= worth * 30 / 100 or bid.price == purse)
     expect 100 * bid.tonnes() <= state.limit() * rival.appetite
   }
@@ -65,7 +66,7 @@ test "a rival with coins does bid, at 30% to 90% of the worth, or else the whole
   // A rival stops short of three bids only when nothing that they want is left.
   is_left = state.shore().any(member => {
     100 * member.tonnes() <= state.limit() * rival.appetite
-      and families.worth([member], rival.keeper) * boldness >= 100
+      and families.worth([member], [], rival.keeper) * boldness >= 100
       and not bids.any(bid => bid.group.has(member))
   })
 

@@ -130,12 +130,15 @@ fn Session.obey(edit self, command: Command) -> Text {
     or (@opponents == old @opponents and @state.is_same_but_for_bids(old @state))
 
   match command {
-    :bid(letters, coins) => views.own_bid(@state.place(:you, letters, coins))
+    :bid(letters, coins) => {
+      bid = @state.place(:you, letters, coins)
+      views.own_bid(bid, @state.camp(:you))
+    }
     :drop(letters) => {
       bid = @state.withdraw(:you, letters)
       "You take back your bid for {families.letters(bid.group)}.\n"
     }
-    :worth(letters) => views.appraisal(@state.group(letters), @state.limit())
+    :worth(letters) => views.appraisal(@state.group(letters), @state.camp(:you), @state.limit())
     :ideas => views.ideas(@state)
     :look => views.board(@state)
     :fly => @fly()

@@ -235,8 +235,8 @@ test "what a keeper had is their purse before paying, and all of it could have b
   expect sitting.respond("fly").lines()[6..10] == [
     "WON   You      G           3     24  just enough (worth 6 to you)",
     "WON   Zubaida  BC          9     63  just enough",
-    "lost  You      C           4      5  needed 38 (worth 26 to you)",
-    "lost  You      B           5      5  needed 39, but had 38 (worth 24 to you)",
+    "lost  You      C           4      5  needed 38 (worth 44 to you)",
+    "lost  You      B           5      5  needed 39, but had 38 (worth 41 to you)",
   ]
 }
 
@@ -267,4 +267,33 @@ test "they aren't when the loser only bid as much as a winner did" {
     "lost  Sinbad   D           5     12  needed 37",
     "Hasan grows thriftier. Sinbad grows bolder.",
   ]
+}
+
+test "once the player has some of a clan, the rest is worth what it would add" {
+  var sitting = Session(Island(3))
+  expect sitting.respond("worth AC") == "AC: 6 tonnes, worth 69 to you.\n"
+  expect sitting.respond("worth ABC") == "ABC: 11 tonnes, worth 136 to you.\n"
+  _ = sitting.respond("AC 60")
+  expect sitting.respond("fly").contains("  55 was enough (worth 69 to you)\n")
+  expect sitting.respond("worth B") == "B: 5 tonnes, worth 67 to you.\n"
+  expect sitting.respond("ideas") == """
+    Group  Tonnes  Worth
+    I           3     32
+    B           5     67
+    BI          8     99
+    BGI        11    113
+    BEI        12    117
+
+    """
+  bid_line = "You bid 30 for B: 5 tonnes, worth 67 to you, so you'd gain 37.\n"
+  expect sitting.respond("B 30") == bid_line
+  expect sitting.respond("look").contains(bid_line)
+}
+
+test "a report gives worths as they were, even for a loser whose kin has just won" {
+  var sitting = after(3, ["E 17", "fly", "F 100", "D 5"])
+  report = sitting.respond("fly")
+  expect report.contains("was enough (worth 27 to you)\n")
+    and report.contains("(worth 39 to you)\n")
+  expect sitting.respond("worth D") == "D: 5 tonnes, worth 55 to you.\n"
 }

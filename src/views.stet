@@ -13,11 +13,12 @@ pub const story: Text = """
   can beat a large one.
 
   Bid on as many groups as you like. At most one of them can win, and you only
-  pay for that one. A family always flies whole, and it's worth {families.kin_bonus_percent}% more for each
-  other family of its clan in your group. Every keeper values them differently.
+  pay for that one. The families that you win fly whole to your camp. There, each
+  is worth {families.kin_bonus_percent}% more for each other family of its clan, whichever flight it came
+  on. Every keeper values them differently.
 
   Your purse has to last for every flight. At the end, you score what's left in
-  it, plus the worth of the groups that you rescued.
+  it, plus the worth of your camp.
 
   """
 
@@ -57,7 +58,7 @@ fn shore(state: Game) -> Text {
       "{family.letter}",
       members(family),
       "{family.tonnes()}",
-      "{families.worth([family], :you)}",
+      "{families.worth([family], [], :you)}",
       family.clan else "-",
     ]
     if state.is_last_chance(family) { row.push("~ last chance") }
@@ -67,27 +68,30 @@ fn shore(state: Game) -> Text {
   unicode.format_table(rows, [:left, :left, :right, :right])
 }
 
-fn measures(group: [Family]) -> Text {
-  "{families.tonnes(group)} tonnes, worth {families.worth(group, :you)} to you"
+fn measures(group: [Family], camp: [Family]) -> Text {
+  "{families.tonnes(group)} tonnes, worth {families.worth(group, camp, :you)} to you"
 }
 
-pub fn own_bid(bid: Bid) -> Text {
-  profit = families.worth(bid.group, :you) - bid.price
+pub fn own_bid(bid: Bid, camp: [Family]) -> Text {
+  profit = families.worth(bid.group, camp, :you) - bid.price
   prospect = if profit < 0 { "LOSE {-profit}" } else { "gain {profit}" }
-  "You bid {bid.price} for {families.letters(bid.group)}: {measures(bid.group)}, so you'd {prospect}.\n"
+  "You bid {bid.price} for {families.letters(bid.group)}: {measures(bid.group, camp)}, so you'd {prospect}.\n"
 }
 
-pub fn appraisal(group: [Family], limit: Int) -> Text {
+pub fn appraisal(group: [Family], camp: [Family], limit: Int) -> Text {
   warning = if families.tonnes(group) > limit { " That's too heavy for this flight." } else { "" }
-  "{families.letters(group)}: {measures(group)}.{warning}\n"
+  "{families.letters(group)}: {measures(group, camp)}.{warning}\n"
 }
 
 // Each group that's worth more to the player than any other that's as light.
 pub fn ideas(state: Game) -> Text {
   groups = families.liftable_groups(state.shore(), state.limit())
+  camp = state.camp(:you)
   var rows: List<List<Text>> = [["Group", "Tonnes", "Worth"]], best = 0
-  for group in groups.sorted_by(group => (families.tonnes(group), -families.worth(group, :you))) {
-    worth = families.worth(group, :you)
+  for group in groups.sorted_by(
+    group => (families.tonnes(group), -families.worth(group, camp, :you))
+  ) {
+    worth = families.worth(group, camp, :you)
     if worth <= best { continue }
     best = worth
     rows.push([families.letters(group), "{families.tonnes(group)}", "{worth}"])
@@ -99,7 +103,8 @@ pub fn ideas(state: Game) -> Text {
 // All that the player may know before a flight.
 pub fn board(state: Game) -> Text {
   purses = Keeper.all.map(keeper => "{keeper.title} {state.purse(keeper)}").join(", ")
-  own_bids = state.bids.filter(bid => bid.keeper == :you).map(own_bid).join("")
+  camp = state.camp(:you)
+  own_bids = state.bids.filter(bid => bid.keeper == :you).map(bid => own_bid(bid, camp)).join("")
   "\n=== Flight {state.flight()} of {state.island.lifts.size}: the roc can lift {state.limit()} tonnes ===\n"
     + shore(state)
     + "Purses: {purses}\n"

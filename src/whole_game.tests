@@ -14,16 +14,19 @@ fn weight_of(group: [Family]) -> Int {
   group.flat_map(family => family.elephants).sum(elephant => elephant.tonnes)
 }
 
-fn worth_of(bid: Bid) -> Int {
-  bid.group.sum(family => {
-    kin = if family.clan is none {
-      0
-    } else {
-      bid.group.count(other => other.clan == family.clan) - 1
-    }
-
-    family.worths[Int(bid.keeper)] * (2 + kin) / 2
+fn reward_of(camp: [Family], keeper: Keeper) -> Int {
+  camp.sum(family => {
+    kin = if family.clan is none { 0 } else { camp.count(other => other.clan == family.clan) - 1 }
+    family.worths[Int(keeper)] * (2 + kin) / 2
   })
+}
+
+// Each keeper's camp, in the order of its letters.
+type Camps = [List<Family>; 4]
+
+fn worth_of(group: [Family], keeper: Keeper, camps: Camps) -> Int {
+  camp = camps[Int(keeper)]
+  reward_of(group + camp, keeper) - reward_of(camp, keeper)
 }
 
 // `taken` has a flag for each bid, so of two such lists, the greater has the earlier bid.
@@ -69,8 +72,14 @@ fn winners_at(prices: [Int], loads: [Load]) -> List<Bool> {
   best.taken
 }
 
-// Checks a flight's table, and returns its rows. The purses are from before the flight.
-fn checked_rows(report: Str, bids: [Bid], limit: Int, purses: [Int]) -> List<Verdict> {
+// Checks a flight's table, and returns its rows. The purses and camps are from before the flight.
+fn checked_rows(
+  report: Str,
+  bids: [Bid],
+  limit: Int,
+  purses: [Int],
+  camps: Camps,
+) -> List<Verdict> {
   loads = every_load(bids, limit)
   prices = bids.map(bid => Int(bid.price))
   has_won = winners_at(prices, loads)
@@ -110,9 +119,20 @@ fn checked_rows(report: Str, bids: [Bid], limit: Int, purses: [Int]) -> List<Ver
       if needed <= purse { "needed {needed}" } else { "needed {needed}, but had {purse}" }
     }
 
-    worth = if bid.keeper == :you { " (worth {worth_of(bid)} to you)" } else { "" }
+    worth = if bid.keeper == :you {
+      " (worth {worth_of(bid.group, :you, camps)} to you)"
+    } else {
+      ""
+    }
+
     expect words[5..].join(" ") == remark + worth
-    verdicts.push(Verdict { bid, has_won: has_won[at], needed, purse })
+    verdicts.push(Verdict {
+      bid,
+      has_won: has_won[at],
+      needed,
+      purse,
+      camp: camps[Int(bid.keeper)],
+    })
   }
 
   verdicts
@@ -159,6 +179,7 @@ fn make_move(
   theirs: [Bid],
   limit: Int,
   purse: Int,
+  camps: Camps,
 ) {
   (group, coins) = match move {
     :bid(picks, offered) => {
@@ -188,6 +209,10 @@ fn make_move(
   is_legal = weight_of(group) <= limit and 1 <= coins <= purse
   expect reply.starts_with("You bid {coins} for {name_of(group)}:") == is_legal
   if is_legal {
+    worth = worth_of(group, :you, camps)
+    prospect = if worth < coins { "LOSE {coins - worth}" } else { "gain {worth - coins}" }
+    expect reply.ends_with(" worth {worth} to you, so you'd {prospect}.\n")
+    expect sitting.respond("worth {name_of(group)}").ends_with(" worth {worth} to you.\n")
     mine.retain(bid => bid.group != group)
     mine.push(Bid { keeper: :you, group, price: coins })
   }
@@ -197,6 +222,7 @@ test "a whole game prints what the rules say" (seed: Int, flights: [Moves; 6]) {
   setting = Island(seed)
   var sitting = Session(setting), opponents = copy rivals.lineup
   var purses = [150; 4], rewards = [0; 4], heads = [0; 4], flown = Set<Char>()
+  var camps: Camps = [[], [], [], []]
   var screen = sitting.opening()
   for at, moves in flights {
     limit = setting.lifts[at]
@@ -219,11 +245,11 @@ test "a whole game prints what the rules say" (seed: Int, flights: [Moves; 6]) {
     theirs = opponents.flat_map(rival => rival.bids(shore, limit, purses[Int(rival.keeper)]))
     var mine = List<Bid>()
     for move in moves {
-      make_move(edit sitting, edit mine, move, shore, theirs, limit, purses[0])
+      make_move(edit sitting, edit mine, move, shore, theirs, limit, purses[0], camps)
     }
 
     screen = sitting.respond("fly")
-    verdicts = checked_rows(screen, mine + theirs, limit, purses)
+    verdicts = checked_rows(screen, mine + theirs, limit, purses, camps)
     check_upset(screen, verdicts)
     for edit rival in opponents {
       paid_just_enough = verdicts.any(verdict => {
@@ -242,7 +268,9 @@ test "a whole game prints what the rules say" (seed: Int, flights: [Moves; 6]) {
     for verdict in verdicts.filter(verdict => verdict.has_won) {
       bid = verdict.bid
       purses[Int(bid.keeper)] -= bid.price
-      rewards[Int(bid.keeper)] += worth_of(bid)
+      rewards[Int(bid.keeper)] += worth_of(bid.group, bid.keeper, camps)
+      camps[Int(bid.keeper)].extend(bid.group)
+      camps[Int(bid.keeper)].sort_by(family => family.letter)
       heads[Int(bid.keeper)] += bid.group.sum(family => family.elephants.size)
       for family in bid.group { flown.add(family.letter) }
     }
@@ -251,6 +279,7 @@ test "a whole game prints what the rules say" (seed: Int, flights: [Moves; 6]) {
   expect sitting.is_over()
   rows = screen.lines().map(line => line.words().list().join(" "))
   for at, keeper in Keeper.all {
+    expect rewards[at] == reward_of(camps[at], keeper)
     expect rows.has(
       "{keeper.title} {heads[at]} {rewards[at]} {purses[at]} {rewards[at] + purses[at]}"
     )
