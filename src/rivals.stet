@@ -20,14 +20,14 @@ pub const lineup: List<Rival> = [
 
 const alternatives = 3
 
-fn Rival.price(self, group: [Family], purse: Int) -> Int {
-  min(families.worth(group, [], @keeper) * @boldness / 100, purse)
+fn Rival.price(self, group: [Family], camp: [Family], purse: Int) -> Int {
+  min(families.worth(group, camp, @keeper) * @boldness / 100, purse)
 }
 
 // Bids on the groups that the rival would pay most for, and when the purse runs low, the lightest
 // of those. They don't overlap, so that one may fit beside whatever else wins.
 // A rival is never given the game itself, which has the other keepers' sealed bids.
-pub fn Rival.bids(self, shore: [Family], limit: Int, purse: Int) -> List<Bid> {
+pub fn Rival.bids(self, shore: [Family], limit: Int, purse: Int, camp: [Family]) -> List<Bid> {
   claim result.size <= 3
   claim every bid in result {
     bid.keeper == @keeper and bid.group.size > 0 and bid.price <= purse
@@ -45,21 +45,19 @@ pub fn Rival.bids(self, shore: [Family], limit: Int, purse: Int) -> List<Bid> {
 
   groups = families.liftable_groups(shore, limit * @appetite / 100)
   var bids = List<Bid>()
-  for group in groups.sorted_by(group => (-@price(group, purse), families.tonnes(group))) {
+  for group in groups.sorted_by(group => (-@price(group, camp, purse), families.tonnes(group))) {
     invariant bids.size <= 3 and game.are_apart(bids)
 
     if bids.size == alternatives { break }
     if bids.any(bid => bid.group.any(family => group.has(family))) { continue }
-    price = @price(group, purse)
+    price = @price(group, camp, purse)
     if price >= 1 { bids.push(Bid { keeper: @keeper, group, price }) }
   }
 
   bids
 }
 
-fn needed_percent(verdict: Verdict) -> Int {
-  (100 * verdict.needed).ceil_div(families.worth(verdict.bid.group, [], verdict.bid.keeper))
-}
+fn needed_percent(verdict: Verdict) -> Int { (100 * verdict.needed).ceil_div(verdict.worth()) }
 
 // A winner who overpaid moves halfway down to what would have been enough. A loser moves halfway up
 // to what their nearest miss needed.

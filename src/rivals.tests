@@ -2,8 +2,8 @@ import ./game { Game }
 import ./island { Island }
 import ./samples { family, small_island }
 
-fn offers(rival: Rival, limit: Int, purse: Int) -> Text {
-  bids = rival.bids(Game(small_island()).shore(), limit, purse)
+fn offers(rival: Rival, limit: Int, purse: Int, camp: [Family] = []) -> Text {
+  bids = rival.bids(Game(small_island()).shore(), limit, purse, camp)
   bids.map(bid => "{families.letters(bid.group)} {bid.price}").join(", ")
 }
 
@@ -15,9 +15,15 @@ test "a rival bids a share of what its favorite groups are worth, as far as its 
   expect offers(Rival { ..large, appetite: 50 }, 8, 100) == "A 10, C 8, B 5"
 }
 
+test "a rival favors kin of its own camp, and prices them by what they'd add" {
+  small = Rival { keeper: :hasan, appetite: 50, boldness: 50 }
+  expect offers(small, 8, 100, [family('Y', 3, 30, "Baobab")]) == "A 22, B 15, C 8"
+  expect offers(small, 8, 100, [family('Y', 3, 30, "Teak"), family('Z', 3)]) == "A 10, C 8, B 5"
+}
+
 fn verdict(keeper: Keeper, has_won: Bool, needed: auction.Price) -> Verdict {
   Verdict {
-    bid: Bid { keeper, group: [family('A', 3, 100)], price: 60 },
+    bid: Bid { keeper, group: [family('A', 3, 100, "Palm")], price: 60 },
     has_won,
     needed,
     purse: 150,
@@ -39,12 +45,29 @@ test "a loser bids more, a winner bids less, and neither goes to extremes" {
   expect boldness_after([verdict(:you, true, 1)]) == 60
 }
 
-test "a rival's bids are legal, and never more than the group is worth" (seed: Int, purse: u8) {
+test "a rival adjusts by what the group was worth with the camp that it had" {
+  camp = [family('B', 3, 100, "Palm")]  // With B, A is worth 200.
+  expect boldness_after([Verdict { ..verdict(:hasan, false, 140), camp }]) == 65
+  expect boldness_after([Verdict { ..verdict(:hasan, true, 58), camp }]) == 45
+}
+
+// Some families are taken off the first shore, to be a rival's camp.
+fn shore_and_camp(state: Game, in_camp: [Bool; 6]) -> (List<Family>, List<Family>) {
+  camp = state.shore().filter(member => in_camp[Int(member.letter) - Int('A')])
+  (state.shore().filter(member => not camp.has(member)), camp)
+}
+
+test "a rival's bids are legal, and never more than the group is worth" (
+  seed: Int,
+  purse: u8,
+  in_camp: [Bool; 6],
+) {
   var state = Game(Island(seed))
+  (shore, camp) = shore_and_camp(state, in_camp)
   for rival in lineup {
-    for bid in rival.bids(state.shore(), state.limit(), min(Int(purse), game.starting_purse)) {
+    for bid in rival.bids(shore, state.limit(), min(Int(purse), game.starting_purse), camp) {
       expect state.place(rival.keeper, families.letters(bid.group), bid.price) == bid
-      expect bid.price <= purse and bid.price < families.worth(bid.group, [], rival.keeper)
+      expect bid.price <= purse and bid.price < families.worth(bid.group, camp, rival.keeper)
     }
   }
 }
@@ -53,32 +76,40 @@ test "a rival with coins does bid, at 30% to 90% of the worth, or else the whole
   seed: Int,
   boldness: Boldness,
   purse: u8,
+  in_camp: [Bool; 6],
 ) {
   state = Game(Island(seed))
+  (shore, camp) = shore_and_camp(state, in_camp)
   rival = Rival { ..lineup[each(0..3)], boldness }
-  bids = rival.bids(state.shore(), state.limit(), purse)
+  bids = rival.bids(shore, state.limit(), purse, camp)
   for bid in bids {
-    worth = families.worth(bid.group, [], rival.keeper)
+    worth = families.worth(bid.group, camp, rival.keeper)
     expect bid.price <= worth * 90 / 100 and (bid.price >= worth * 30 / 100 or bid.price == purse)
     expect 100 * bid.tonnes() <= state.limit() * rival.appetite
   }
 
   // A rival stops short of three bids only when nothing that they want is left.
-  is_left = state.shore().any(member => {
+  is_left = shore.any(member => {
     100 * member.tonnes() <= state.limit() * rival.appetite
-      and families.worth([member], [], rival.keeper) * boldness >= 100
+      and families.worth([member], camp, rival.keeper) * boldness >= 100
       and not bids.any(bid => bid.group.has(member))
   })
 
   expect bids.size == 3 or purse == 0 or not is_left
 }
 
-test "a rival doesn't look at what a family is worth to the player" (seed: Int, worth: u8) {
-  shore = Game(Island(seed)).shore()
-  var changed = copy shore
+test "a rival doesn't look at what a family is worth to the player" (
+  seed: Int,
+  worth: u8,
+  in_camp: [Bool; 6],
+) {
+  (shore, camp) = shore_and_camp(Game(Island(seed)), in_camp)
+  var changed = copy shore, changed_camp = copy camp
   for edit member in changed { member.worths[Int(Keeper.you)] = worth }
+  for edit member in changed_camp { member.worths[Int(Keeper.you)] = worth }
   for rival in lineup {
-    expect rival.bids(shore, 10, 100).map(bid => (families.letters(bid.group), bid.price))
-      == rival.bids(changed, 10, 100).map(bid => (families.letters(bid.group), bid.price))
+    expect rival.bids(shore, 10, 100, camp).map(bid => (families.letters(bid.group), bid.price))
+      == rival.bids(changed, 10, 100, changed_camp)
+        .map(bid => (families.letters(bid.group), bid.price))
   }
 }

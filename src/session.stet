@@ -39,7 +39,7 @@ pub fn Session.is_over(self) -> Bool { @has_quit or @state.is_over() }
 pub fn Session.opening(self) -> Text { "{views.story}\n" + views.help + views.board(@state) }
 
 fn bids_of(rival: Rival, state: Game) -> List<Bid> {
-  rival.bids(state.shore(), state.limit(), state.purse(rival.keeper))
+  rival.bids(state.shore(), state.limit(), state.purse(rival.keeper), state.camp(rival.keeper))
 }
 
 // Bids are sealed: a rival's are the same whatever anyone else has bid for this flight.

@@ -241,14 +241,15 @@ test "what a keeper had is their purse before paying, and all of it could have b
 }
 
 test "small bidders are credited, though one of them had a larger bid that's secret" {
-  var sitting = after(9, ["fly", "fly"])
+  var sitting = after(17, ["fly"])
+  expect bids_of(sitting.opponents[2], sitting.state)[0].price == 43  // Sinbad's, and the highest.
   expect sitting.respond("fly").lines()[6..12] == [
-    "WON   Hasan    L           5     24  21 was enough",
-    "WON   Sinbad   J           5     23  20 was enough",
-    "lost  Zubaida  JK          8     28  needed 48, but had 28",
-    "lost  Zubaida  DL          9     25  needed 48, but had 28",
-    "lost  Zubaida  AI          7     11  needed 48, but had 28",
-    "Together, Hasan and Sinbad beat Zubaida, 47 to 28!",
+    "WON   Hasan    C           4     32  21 was enough",
+    "WON   Sinbad   H           6     27  22 was enough",
+    "lost  Zubaida  GH         10     41  needed 59, but had 41",
+    "lost  Zubaida  AB         10     33  needed 60, but had 41",
+    "lost  Zubaida  CI          7     25  needed 37",
+    "Together, Hasan and Sinbad beat Zubaida, 59 to 41!",
   ]
 }
 
@@ -296,4 +297,10 @@ test "a report gives worths as they were, even for a loser whose kin has just wo
   expect report.contains("was enough (worth 27 to you)\n")
     and report.contains("(worth 39 to you)\n")
   expect sitting.respond("worth D") == "D: 5 tonnes, worth 55 to you.\n"
+}
+
+test "a rival goes after the rest of its clans" {
+  var sitting = after(16, ["fly"])
+  expect sitting.respond("fly").lines()[6] == "WON   Zubaida  AF         11     80  63 was enough"
+  expect (sitting.state.reward(:zubaida), sitting.state.purse(:zubaida)) == (254, 4)
 }

@@ -242,7 +242,10 @@ test "a whole game prints what the rules say" (seed: Int, flights: [Moves; 6]) {
       "Purses: You {purses[0]}, Zubaida {purses[1]}, Hasan {purses[2]}, Sinbad {purses[3]}\n"
     )
 
-    theirs = opponents.flat_map(rival => rival.bids(shore, limit, purses[Int(rival.keeper)]))
+    theirs = opponents.flat_map(rival => {
+      rival.bids(shore, limit, purses[Int(rival.keeper)], camps[Int(rival.keeper)])
+    })
+
     var mine = List<Bid>()
     for move in moves {
       make_move(edit sitting, edit mine, move, shore, theirs, limit, purses[0], camps)
