@@ -61,6 +61,16 @@ pub fn letters(group: [Family]) -> Text {
   group.map(family => "{family.letter}").join("")
 }
 
+// The group's families of this clan, in the order of their letters.
+pub fn of_clan(group: [Family], clan: Str) -> List<Family> {
+  group.filter(family => family.clan == clan).sorted_by(family => family.letter)
+}
+
+// The clans that have a family in the group, in the order that they first appear.
+pub fn clans(group: [Family]) -> List<Text> {
+  Set.of(group.filter_map(family => family.clan)).keys()
+}
+
 // The group is made of waiting families, which are in the same order.
 pub spec fn is_picked_from(group: [Family], waiting: [Family]) -> Bool {
   group == waiting.filter(family => group.has(family))

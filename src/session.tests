@@ -304,3 +304,30 @@ test "a rival goes after the rest of its clans" {
   expect sitting.respond("fly").lines()[6] == "WON   Zubaida  AF         11     80  63 was enough"
   expect (sitting.state.reward(:zubaida), sitting.state.purse(:zubaida)) == (254, 4)
 }
+
+test "the board shows the extra for kin in the player's camp, and who has kin of the shore's clans" {
+  var sitting = after(3, ["AC 60", "fly"])
+  expect sitting.respond("look") == """
+
+    === Flight 2 of 6: the roc can lift 12 tonnes ===
+       Family                       Tonnes  Worth  Clan
+    B  Bisa with Pickle and Doodle       5  22+45  Palm
+    D  Dalia with Jam                    5     20  Marula
+    E  Esi with Honk                     4     18  Marula  ~ last chance
+    G  Gita                              3     14  Baobab
+    H  Hawa with Pebble and Sesame       5     30  Baobab
+    I  Imani with Crumb                  3     32  -
+    Palm kin in camp: You AC
+    Marula kin in camp: Hasan F
+    Purses: You 90, Zubaida 150, Hasan 133, Sinbad 150
+    Place your bids, and then type fly.
+
+    """
+}
+
+test "a clan that's split between camps has one line, and only the player's part adds worth" {
+  var sitting = after(12, ["E 36"])
+  board = sitting.respond("fly")
+  expect board.contains("\nD  Dalia with Stomp and Thimble       6  16+24  Teak    ~ last chance\n")
+  expect board.contains("  -\nTeak kin in camp: You E, Hasan F\nPurses: ")
+}

@@ -51,14 +51,22 @@ fn members(family: Family) -> Text {
   if names.size < 2 { listed(names) } else { "{names[0]} with {listed(names[1..])}" }
 }
 
+// The family's own worth to the player, and any extra for its kin in their camp, as in "22+45".
+fn worth_cell(family: Family, camp: [Family]) -> Text {
+  alone = families.worth([family], [], :you)
+  if not camp.any(other => family.is_kin_of(other)) { return "{alone}" }
+  "{alone}+{families.worth([family], camp, :you) - alone}"
+}
+
 fn shore(state: Game) -> Text {
+  camp = state.camp(:you)
   var rows: List<List<Text>> = [["", "Family", "Tonnes", "Worth", "Clan"]]
   for family in state.shore() {
     var row: List<Text> = [
       "{family.letter}",
       members(family),
       "{family.tonnes()}",
-      "{families.worth([family], [], :you)}",
+      worth_cell(family, camp),
       family.clan else "-",
     ]
     if state.is_last_chance(family) { row.push("~ last chance") }
@@ -66,6 +74,21 @@ fn shore(state: Game) -> Text {
   }
 
   unicode.format_table(rows, [:left, :left, :right, :right])
+}
+
+// Who already has some of each clan that's on the shore.
+fn kin_in_camps(state: Game) -> Text {
+  var lines = ""
+  for clan in families.clans(state.shore()) {
+    holders = Keeper.all.filter_map(keeper => {
+      kin = families.of_clan(state.camp(keeper), clan)
+      if kin.is_empty() { none } else { "{keeper.title} {families.letters(kin)}" }
+    })
+
+    if not holders.is_empty() { lines.add("{clan} kin in camp: {holders.join(", ")}\n") }
+  }
+
+  lines
 }
 
 fn measures(group: [Family], camp: [Family]) -> Text {
@@ -107,6 +130,7 @@ pub fn board(state: Game) -> Text {
   own_bids = state.bids.filter(bid => bid.keeper == :you).map(bid => own_bid(bid, camp)).join("")
   "\n=== Flight {state.flight()} of {state.island.lifts.size}: the roc can lift {state.limit()} tonnes ===\n"
     + shore(state)
+    + kin_in_camps(state)
     + "Purses: {purses}\n"
     + own_bids
     + "Place your bids, and then type fly.\n"

@@ -164,6 +164,42 @@ fn check_upset(report: Str, rows: [Verdict]) {
   }
 }
 
+fn clan_in(group: [Family], family: Family) -> Text {
+  name_of(group.filter(other => family.clan is not none and other.clan == family.clan))
+}
+
+// Whether no earlier family of the group is in this one's clan.
+fn leads_its_clan(group: [Family], family: Family) -> Bool {
+  clan_in(group, family).starts_with("{family.letter}")
+}
+
+// Checks the worths in the shore's table, and the lines between it and the purses.
+fn check_kin(screen: Str, shore: [Family], camps: Camps) {
+  lines = screen.lines()
+  heading = lines.find_where(line => line.starts_with("   Family ")) else panic("no table")
+  var kin_lines = List<Text>()
+  for at, family in shore {
+    own = family.worths[0]
+    extra = if clan_in(camps[0], family) == "" {
+      ""
+    } else {
+      "+{worth_of([family], :you, camps) - own}"
+    }
+
+    clan = family.clan else "-"
+    expect lines[heading + 1 + at].contains("  {own}{extra}  {clan}")
+
+    holders = Keeper.all
+      .filter(keeper => clan_in(camps[Int(keeper)], family) != "")
+      .map(keeper => "{keeper.title} {clan_in(camps[Int(keeper)], family)}")
+    if leads_its_clan(shore, family) and holders.size > 0 {
+      kin_lines.push("{clan} kin in camp: {holders.join(", ")}")
+    }
+  }
+
+  expect lines[heading + 1 + shore.size..lines.size - 2].join("\n") == kin_lines.join("\n")
+}
+
 // A group is up to three families, by their places on the shore. Matching a rival makes for ties.
 type Picks = [u8; 3]
 type Coins = Int where 0 <= it <= 90
@@ -241,6 +277,8 @@ test "a whole game prints what the rules say" (seed: Int, flights: [Moves; 6]) {
     expect screen.contains(
       "Purses: You {purses[0]}, Zubaida {purses[1]}, Hasan {purses[2]}, Sinbad {purses[3]}\n"
     )
+
+    check_kin(screen, shore, camps)
 
     theirs = opponents.flat_map(rival => {
       rival.bids(shore, limit, purses[Int(rival.keeper)], camps[Int(rival.keeper)])
