@@ -89,6 +89,23 @@ fn upset(outcome: Outcome) -> Text {
   }
 }
 
+// A line for each winner and clan where the new arrivals join kin.
+fn reunions(outcome: Outcome) -> Text {
+  var lines = ""
+  for win in outcome.verdicts.filter(verdict => verdict.has_won) {
+    owner = if win.bid.keeper == :you { "your" } else { "{win.bid.keeper.title}'s" }
+    for clan in families.clans(win.bid.group) {
+      arrivals = families.letters(families.of_clan(win.bid.group, clan))
+      kin = families.letters(families.of_clan(win.camp, clan))
+      if not kin.is_empty() {
+        lines.add("Reunion in {owner} camp: {arrivals} with {kin} ({clan}).\n")
+      }
+    }
+  }
+
+  lines
+}
+
 fn flood(outcome: Outcome) -> Text {
   if outcome.swimmers.is_empty() { return "" }
   elephants = outcome.swimmers.flat_map(family => family.elephants)
@@ -97,7 +114,7 @@ fn flood(outcome: Outcome) -> Text {
 }
 
 pub fn flight(outcome: Outcome) -> Text {
-  "\n" + lift_off(outcome) + results(outcome) + upset(outcome) + flood(outcome)
+  "\n" + lift_off(outcome) + results(outcome) + upset(outcome) + reunions(outcome) + flood(outcome)
 }
 
 // How a rival has changed their mind, or nothing if they haven't.

@@ -331,3 +331,34 @@ test "a clan that's split between camps has one line, and only the player's part
   expect board.contains("\nD  Dalia with Stomp and Thimble       6  16+24  Teak    ~ last chance\n")
   expect board.contains("  -\nTeak kin in camp: You E, Hasan F\nPurses: ")
 }
+
+fn reunions_in(report: Str) -> List<Text> {
+  report.lines().filter(line => line.starts_with("Reunion")).map(line => "{line}")
+}
+
+test "a clan that's gathered by small bids has reunions, and its whole worth" {
+  var sitting = Session(Island(3))
+  expect sitting.respond("worth DEF").starts_with("DEF: 13 tonnes, worth 100 to you.")
+  for line in ["E 17", "fly", "F 17", "D 5"] { _ = sitting.respond(line) }
+  expect sitting.respond("fly").lines()[14..18] == [
+    "Together, you and Sinbad beat Zubaida, 73 to 71!",
+    "Reunion in your camp: F with E (Marula).",
+    "Reunion in Sinbad's camp: A with BC (Palm).",
+    "Zubaida grows bolder. Hasan grows bolder. Sinbad grows thriftier.",
+  ]
+  _ = sitting.respond("D 44")
+  expect reunions_in(sitting.respond("fly")) == ["Reunion in your camp: D with EF (Marula)."]
+  expect sitting.state.reward(:you) == 100
+}
+
+test "a winner has a reunion for each clan, however many of it arrive" {
+  var two_clans = after(16, ["fly"]), two_arrivals = after(5, ["fly", "fly"])
+  expect reunions_in(two_clans.respond("fly")) == [
+    "Reunion in Zubaida's camp: A with BC (Teak).",
+    "Reunion in Zubaida's camp: F with E (Ebony).",
+  ]
+  expect two_arrivals.respond("fly").lines()[13..15] == [
+    "Reunion in Zubaida's camp: AC with B (Lotus).",
+    "The water rises, and Dalia, Mint, Puddle, Esi, Midge and Imani must swim for",
+  ]
+}

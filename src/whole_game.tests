@@ -200,6 +200,26 @@ fn check_kin(screen: Str, shore: [Family], camps: Camps) {
   expect lines[heading + 1 + shore.size..lines.size - 2].join("\n") == kin_lines.join("\n")
 }
 
+// The reunions come straight after the rows and any "Together" line, and nowhere else.
+fn check_reunions(report: Str, rows: [Verdict], camps: Camps) {
+  var expected = List<Text>()
+  for bid in rows.filter(row => row.has_won).map(row => row.bid) {
+    owner = ["your", "Zubaida's", "Hasan's", "Sinbad's"][Int(bid.keeper)]
+    for family in bid.group {
+      kin = clan_in(camps[Int(bid.keeper)], family)
+      if family.clan is some(clan) and kin != "" and leads_its_clan(bid.group, family) {
+        expected.push("Reunion in {owner} camp: {clan_in(bid.group, family)} with {kin} ({clan}).")
+      }
+    }
+  }
+
+  expect report.count("Reunion") == expected.size
+  if expected.size > 0 {
+    start = 6 + rows.size + report.count("Together, ")
+    expect report.lines()[start..start + expected.size].join("\n") == expected.join("\n")
+  }
+}
+
 // A group is up to three families, by their places on the shore. Matching a rival makes for ties.
 type Picks = [u8; 3]
 type Coins = Int where 0 <= it <= 90
@@ -292,6 +312,7 @@ test "a whole game prints what the rules say" (seed: Int, flights: [Moves; 6]) {
     screen = sitting.respond("fly")
     verdicts = checked_rows(screen, mine + theirs, limit, purses, camps)
     check_upset(screen, verdicts)
+    check_reunions(screen, verdicts, camps)
     for edit rival in opponents {
       paid_just_enough = verdicts.any(verdict => {
         verdict.bid.keeper == rival.keeper
