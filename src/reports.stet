@@ -1,7 +1,7 @@
 // The text that follows a flight, and the end of the game. Every function returns whole lines.
 import unicode
 import ./auction
-import ./families
+import ./families { Family }
 import ./game { Game, Outcome, Verdict }
 import ./keepers { Keeper }
 import ./views { coins, listed }
@@ -123,8 +123,21 @@ pub fn mood(keeper: Keeper, boldness_gained: Int) -> Text? {
   "{keeper.title} grows {if boldness_gained > 0 { "bolder" } else { "thriftier" }}."
 }
 
+// The camp's letters in order, with a space wherever neighbors aren't kin, as in "ABC I".
+fn camp_cell(camp: [Family]) -> Text {
+  if camp.is_empty() { return "-" }
+  ordered = camp.sorted_by(family => family.letter)
+  var cell = ""
+  for at, family in ordered {
+    if at > 0 and not family.is_kin_of(ordered[at - 1]) { cell.add(" ") }
+    cell.push_char(family.letter)
+  }
+
+  cell
+}
+
 pub fn standings(state: Game) -> Text {
-  var rows: List<List<Text>> = [["Keeper", "Elephants", "Reward", "Purse", "Score"]]
+  var rows: List<List<Text>> = [["Keeper", "Elephants", "Reward", "Purse", "Score", "Camp"]]
   for keeper in Keeper.all.sorted_by(keeper => -state.score(keeper)) {
     camp = state.camp(keeper)
     numbers = [
@@ -133,7 +146,7 @@ pub fn standings(state: Game) -> Text {
       state.purse(keeper),
       state.score(keeper),
     ]
-    rows.push(["{keeper.title}"] + numbers.map(number => "{number}"))
+    rows.push(["{keeper.title}"] + numbers.map(number => "{number}") + [camp_cell(camp)])
   }
 
   unicode.format_table(rows, [:left, :right, :right, :right, :right])

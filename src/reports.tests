@@ -1,4 +1,4 @@
-import ./samples { small_island }
+import ./samples { family, small_island }
 
 fn played(bids: [(Keeper, Str, Int)]) -> (Game, Outcome) {
   var state = Game(small_island())
@@ -88,15 +88,26 @@ test "the highest purse plus reward wins, and equal scores tie" {
   expect ending(played([(:you, "A", 21), (:hasan, "C", 6)]).0) == """
 
     === The island slips under the waves ===
-    Keeper   Elephants  Reward  Purse  Score
-    Hasan            3      16    144    160
-    Zubaida          0       0    150    150
-    Sinbad           0       0    150    150
-    You              4      20    129    149
+    Keeper   Elephants  Reward  Purse  Score  Camp
+    Hasan            3      16    144    160  C
+    Zubaida          0       0    150    150  -
+    Sinbad           0       0    150    150  -
+    You              4      20    129    149  A
     Hasan wins.
 
     """
   expect ending(played([(:you, "A", 19)]).0).contains("You win!")
   expect ending(played([(:you, "A", 10), (:sinbad, "C", 6)]).0)
     .ends_with("It's a tie between you and Sinbad.\n")
+}
+
+test "a camp's letters are in order, with clans and loners apart" {
+  camp = [
+    family('I', 1),
+    family('C', 1, clan: "Palm"),
+    family('F', 1),
+    family('D', 1, clan: "Teak"),
+    family('A', 1, clan: "Palm"),
+  ]
+  expect camp_cell(camp) == "AC D F I"
 }

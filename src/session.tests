@@ -124,11 +124,11 @@ test "quitting shows the scores so far, with no winner and without the bids that
   expect sitting.respond("quit") == """
 
     You leave the island early.
-    Keeper   Elephants  Reward  Purse  Score
-    Zubaida          0       0    150    150
-    Hasan            0       0    150    150
-    Sinbad           0       0    150    150
-    You              8      45     50     95
+    Keeper   Elephants  Reward  Purse  Score  Camp
+    Zubaida          0       0    150    150  -
+    Hasan            0       0    150    150  -
+    Sinbad           0       0    150    150  -
+    You              8      45     50     95  AB
 
     """
   expect sitting.is_over()
@@ -164,7 +164,7 @@ fn names_in_help() -> List<Text> {
   usages.flat_map(usage => usage.split_text(", ").map(form => "{form.cut(' ').0}"))
 }
 
-expect names_in_help() == ["bid", "drop", "worth", "ideas", "look", "fly", "help", "quit"]
+expect names_in_help() == ["bid", "drop", "worth", "ideas", "look", "camps", "fly", "help", "quit"]
 
 // Every letter is a light family's, so any word that's taken for a group is one that can be bid on.
 fn alphabet_island() -> Island {
@@ -201,7 +201,7 @@ test "only bid places a bid, and a command that takes nothing is refused with mo
     reply = sitting.respond((if gap < 128 { "" } else { space }) + "{typed}{space}{rest}")
     expect sitting.state.bids.is_empty()
     expect sitting == start
-    expect (reply == unknown) == (name is "look" | "fly" | "ideas" | "quit")
+    expect (reply == unknown) == (name is "look" | "camps" | "fly" | "ideas" | "quit")
   }
 }
 
@@ -361,4 +361,18 @@ test "a winner has a reunion for each clan, however many of it arrive" {
     "Reunion in Zubaida's camp: AC with B (Lotus).",
     "The water rises, and Dalia, Mint, Puddle, Esi, Midge and Imani must swim for",
   ]
+}
+
+test "camps shows the standings, and play goes on with the bids as they were" {
+  start = after(16, ["fly", "fly", "fly", "K 5"])
+  var sitting = copy start
+  expect sitting.respond("camps") == """
+    Keeper   Elephants  Reward  Purse  Score  Camp
+    Zubaida         12     254      4    258  ABC EF
+    Sinbad           3      48    111    159  H I
+    Hasan            2      28    128    156  G
+    You              0       0    150    150  -
+
+    """
+  expect sitting == start and sitting.state.bids.size == 1
 }

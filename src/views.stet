@@ -29,6 +29,7 @@ pub const help: Str = """
     worth AB    show what a group weighs, and what it's worth to you
     ideas       list your best groups, from light to heavy
     look        show the shore, the purses and your bids
+    camps       show the scores so far, and the families in each camp
     fly         seal your bids and let the roc choose (with none, you pass)
     help, quit
 

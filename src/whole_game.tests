@@ -220,6 +220,22 @@ fn check_reunions(report: Str, rows: [Verdict], camps: Camps) {
   }
 }
 
+// Each reward has been added up a win at a time, from the worths when the bids were made.
+fn check_standings(screen: Str, heads: [Int], rewards: [Int], purses: [Int], camps: Camps) {
+  rows = screen.lines().map(line => line.words().list().join(" "))
+  for at, keeper in Keeper.all {
+    camp = camps[at]
+    expect rewards[at] == reward_of(camp, keeper)
+    parts = camp
+      .filter(family => family.clan is none or leads_its_clan(camp, family))
+      .map(family => if family.clan is none { name_of([family]) } else { clan_in(camp, family) })
+    letters = if camp.is_empty() { "-" } else { parts.join(" ") }
+    expect rows.has(
+      "{keeper.title} {heads[at]} {rewards[at]} {purses[at]} {rewards[at] + purses[at]} {letters}"
+    )
+  }
+}
+
 // A group is up to three families, by their places on the shore. Matching a rival makes for ties.
 type Picks = [u8; 3]
 type Coins = Int where 0 <= it <= 90
@@ -309,6 +325,7 @@ test "a whole game prints what the rules say" (seed: Int, flights: [Moves; 6]) {
       make_move(edit sitting, edit mine, move, shore, theirs, limit, purses[0], camps)
     }
 
+    check_standings(sitting.respond("camps"), heads, rewards, purses, camps)
     screen = sitting.respond("fly")
     verdicts = checked_rows(screen, mine + theirs, limit, purses, camps)
     check_upset(screen, verdicts)
@@ -339,11 +356,5 @@ test "a whole game prints what the rules say" (seed: Int, flights: [Moves; 6]) {
   }
 
   expect sitting.is_over()
-  rows = screen.lines().map(line => line.words().list().join(" "))
-  for at, keeper in Keeper.all {
-    expect rewards[at] == reward_of(camps[at], keeper)
-    expect rows.has(
-      "{keeper.title} {heads[at]} {rewards[at]} {purses[at]} {rewards[at] + purses[at]}"
-    )
-  }
+  check_standings(screen, heads, rewards, purses, camps)
 }
