@@ -7,6 +7,7 @@ pub type Command =
   | worth(letters: Text)
   | ideas
   | look
+  | ahead
   | camps
   | fly
   | help
@@ -23,8 +24,8 @@ fn letters_of(words: [Text]) -> Text { words.join("").upper_ascii() }
 pub fn parse(line: Str) -> Command? {
   // The name of another command is never read as a group to bid on.
   claim if succeeds and result is some(:bid(_, _)) {
-    unicode.words(line.lower_ascii())[0] is not "drop" | "worth" | "ideas" | "look" | "camps"
-      | "fly" | "help" | "?" | "quit"
+    unicode.words(line.lower_ascii())[0] is not "drop" | "worth" | "ideas" | "look" | "ahead"
+      | "camps" | "fly" | "help" | "?" | "quit"
   }
 
   words: List<Text> = unicode.words(line.lower_ascii()).map(word => "{word}")
@@ -38,9 +39,11 @@ pub fn parse(line: Str) -> Command? {
     }
     "drop" => :drop(letters_of(rest))
     "worth" => :worth(letters_of(rest))
-    "ideas" | "look" | "camps" | "fly" | "quit" if not rest.is_empty() => fail Mistake.unknown
+    "ideas" | "look" | "ahead" | "camps" | "fly" | "quit" if not rest.is_empty() =>
+      fail Mistake.unknown
     "ideas" => :ideas
     "look" => :look
+    "ahead" => :ahead
     "camps" => :camps
     "fly" => :fly
     "help" | "?" => :help

@@ -16,6 +16,7 @@ expect parse("drop a C") == :drop("AC")
 expect parse("worth ac") == :worth("AC")
 expect parse("ideas") == :ideas
 expect parse("Look") == :look
+expect parse("ahead") == :ahead
 expect parse("camps") == :camps
 expect parse("fly") == :fly
 expect parse("?") == :help

@@ -186,6 +186,12 @@ pub fn Game.is_last_chance(self, family: Family) -> Bool {
   @island.stays.any(stay => stay.family == family and stay.last_flight == @flight())
 }
 
+// The game as it would be on the next flight if nobody flew on this one, or none if it's the last.
+pub fn Game.ahead(self) -> Game? {
+  if @flight() >= @island.lifts.size { return none }
+  Game { island: @island, flights_flown: @flights_flown + 1, won: @won }
+}
+
 // The families on the shore that have these letters, whatever order the letters are in.
 pub fn Game.group(self, letters: Str) -> List<Family> {
   claim succeeds == @is_a_group(letters)

@@ -141,6 +141,7 @@ fn Session.obey(edit self, command: Command) -> Text {
     :worth(letters) => views.appraisal(@state.group(letters), @state.camp(:you), @state.limit())
     :ideas => views.ideas(@state)
     :look => views.board(@state)
+    :ahead => views.ahead(@state)
     :camps => reports.standings(@state)
     :fly => @fly()
     :help => views.help

@@ -164,7 +164,8 @@ fn names_in_help() -> List<Text> {
   usages.flat_map(usage => usage.split_text(", ").map(form => "{form.cut(' ').0}"))
 }
 
-expect names_in_help() == ["bid", "drop", "worth", "ideas", "look", "camps", "fly", "help", "quit"]
+expect names_in_help()
+  == ["bid", "drop", "worth", "ideas", "look", "ahead", "camps", "fly", "help", "quit"]
 
 // Every letter is a light family's, so any word that's taken for a group is one that can be bid on.
 fn alphabet_island() -> Island {
@@ -201,7 +202,7 @@ test "only bid places a bid, and a command that takes nothing is refused with mo
     reply = sitting.respond((if gap < 128 { "" } else { space }) + "{typed}{space}{rest}")
     expect sitting.state.bids.is_empty()
     expect sitting == start
-    expect (reply == unknown) == (name is "look" | "camps" | "fly" | "ideas" | "quit")
+    expect (reply == unknown) == (name is "look" | "ahead" | "camps" | "fly" | "ideas" | "quit")
   }
 }
 
@@ -375,4 +376,59 @@ test "camps shows the standings, and play goes on with the bids as they were" {
 
     """
   expect sitting == start and sitting.state.bids.size == 1
+}
+
+test "ahead shows the next flight as if nobody flew on this one, and changes nothing" {
+  start = after(3, ["AC 60", "fly", "B 30", "G 5"])
+  var sitting = copy start
+  expect sitting.respond("ahead") == """
+    Flight 3 will lift 10 tonnes. Unless they fly now, these will be waiting:
+       Family                       Tonnes  Worth  Clan
+    B  Bisa with Pickle and Doodle       5  22+45  Palm    ~ last chance
+    D  Dalia with Jam                    5     20  Marula  ~ last chance
+    G  Gita                              3     14  Baobab
+    H  Hawa with Pebble and Sesame       5     30  Baobab
+    I  Imani with Crumb                  3     32  -       ~ last chance
+    J  Jaya with Raisin                  5     18  Teak
+    K  Kamala                            2      8  Teak
+    L  Lulu with Noodle and Muddle       5     40  -
+
+    """
+  expect sitting.respond("bid J 5") == "Family J isn't on the shore.\n"
+  for line in ["ahead 2", "CAMPS 3"] { expect sitting.respond(line) == unknown }
+  expect sitting == start and sitting.state.bids.size == 2
+}
+
+test "ahead sees as far as the last flight, and the game ends with every camp" {
+  var sitting = after(20, ["A 15", "fly", "B 34", "fly", "C 25", "fly", "fly"])
+  preview = sitting.respond("ahead")
+  expect preview.starts_with("Flight 6 will lift 12 tonnes.") and preview.count("last chance") == 9
+  _ = sitting.respond("fly")
+  expect sitting.respond("ahead") == "This is the last flight.\n"
+  expect sitting.respond("fly").ends_with("""
+    Keeper   Elephants  Reward  Purse  Score  Camp
+    Zubaida         11     260      0    260  PQR STU
+    Hasan            7     168     65    233  DEF M
+    Sinbad           8     156     54    210  JKL N
+    You              6     128     76    204  ABC
+    Zubaida wins.
+
+    """)
+}
+
+test "the opening tells of camps, and the help has the commands for them" {
+  opening = Session(Island(3)).opening()
+  expect opening.lines()[5..12] == [
+    "Bid on as many groups as you like. At most one of them can win, and you only",
+    "pay for that one. The families that you win fly whole to your camp. There, each",
+    "is worth 50% more for each other family of its clan, whichever flight it came",
+    "on. Every keeper values them differently.",
+    "",
+    "Your purse has to last for every flight. At the end, you score what's left in",
+    "it, plus the worth of your camp.",
+  ]
+  expect opening.lines()[19..21] == [
+    "  ahead       show the next flight's lift, and who will be on the shore",
+    "  camps       show the scores so far, and the families in each camp",
+  ]
 }

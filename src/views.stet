@@ -29,6 +29,7 @@ pub const help: Str = """
     worth AB    show what a group weighs, and what it's worth to you
     ideas       list your best groups, from light to heavy
     look        show the shore, the purses and your bids
+    ahead       show the next flight's lift, and who will be on the shore
     camps       show the scores so far, and the families in each camp
     fly         seal your bids and let the roc choose (with none, you pass)
     help, quit
@@ -135,6 +136,12 @@ pub fn board(state: Game) -> Text {
     + "Purses: {purses}\n"
     + own_bids
     + "Place your bids, and then type fly.\n"
+}
+
+pub fn ahead(state: Game) -> Text {
+  next = state.ahead() else return "This is the last flight.\n"
+  "Flight {next.flight()} will lift {next.limit()} tonnes. Unless they fly now, these will be waiting:\n"
+    + shore(next)
 }
 
 pub fn refusal(reason: Refusal) -> Text {

@@ -220,6 +220,22 @@ fn check_reunions(report: Str, rows: [Verdict], camps: Camps) {
   }
 }
 
+// The rows of the shore's table, each without its worth, which a flight may change.
+fn shore_rows(screen: Str) -> List<Text> {
+  rows = screen.lines().filter(line => line.size > 3 and line[0] is 'A'..='Z' and line[1] == ' ')
+  rows.map(row => {
+    var words = row.words().list()
+    _ = words.remove(words.find_last_where(word => word[0].is_digit()) else panic("no worth"))
+    words.join(" ")
+  })
+}
+
+// What `ahead` showed comes true on the board that follows the flight.
+fn check_ahead(preview: Str, board: Str, flight: Int, limit: Int, flown: Set<Char>) {
+  expect preview.starts_with("Flight {flight} will lift {limit} tonnes. ")
+  expect shore_rows(preview).filter(row => not flown.has(Char(row[0]))) == shore_rows(board)
+}
+
 // Each reward has been added up a win at a time, from the worths when the bids were made.
 fn check_standings(screen: Str, heads: [Int], rewards: [Int], purses: [Int], camps: Camps) {
   rows = screen.lines().map(line => line.words().list().join(" "))
@@ -290,31 +306,28 @@ fn make_move(
   }
 }
 
+fn shore_of(setting: Island, flight: Int, flown: Set<Char>) -> List<Family> {
+  due = setting.stays.filter(stay => stay.first_flight <= flight <= stay.last_flight)
+  due.map(stay => stay.family).filter(family => not flown.has(family.letter))
+}
+
 test "a whole game prints what the rules say" (seed: Int, flights: [Moves; 6]) {
   setting = Island(seed)
   var sitting = Session(setting), opponents = copy rivals.lineup
   var purses = [150; 4], rewards = [0; 4], heads = [0; 4], flown = Set<Char>()
   var camps: Camps = [[], [], [], []]
-  var screen = sitting.opening()
+  var screen = sitting.opening(), preview = ""
   for at, moves in flights {
     limit = setting.lifts[at]
-    shore = setting.stays
-      .filter(
-        stay => stay.first_flight <= at + 1 <= stay.last_flight
-          and not flown.has(stay.family.letter)
-      )
-      .map(stay => stay.family)
+    shore = shore_of(setting, at + 1, flown)
     expect screen.contains("=== Flight {at + 1} of 6: the roc can lift {limit} tonnes ===")
-    expect screen.lines()
-        .filter(line => line.size > 3 and line[0] is 'A'..='Z' and line[1] == ' ')
-        .map(line => line[..1])
-        .join("")
-      == name_of(shore)
+    expect shore_rows(screen).map(row => row[..1]).join("") == name_of(shore)
     expect screen.contains(
       "Purses: You {purses[0]}, Zubaida {purses[1]}, Hasan {purses[2]}, Sinbad {purses[3]}\n"
     )
 
     check_kin(screen, shore, camps)
+    if at > 0 { check_ahead(preview, screen, at + 1, limit, flown) }
 
     theirs = opponents.flat_map(rival => {
       rival.bids(shore, limit, purses[Int(rival.keeper)], camps[Int(rival.keeper)])
@@ -326,6 +339,11 @@ test "a whole game prints what the rules say" (seed: Int, flights: [Moves; 6]) {
     }
 
     check_standings(sitting.respond("camps"), heads, rewards, purses, camps)
+    preview = sitting.respond("ahead")
+    expect (preview == "This is the last flight.\n") == (at == 5)
+    expect shore_rows(preview).map(row => row[..1]).join("")
+      == name_of(shore_of(setting, at + 2, flown))
+
     screen = sitting.respond("fly")
     verdicts = checked_rows(screen, mine + theirs, limit, purses, camps)
     check_upset(screen, verdicts)
