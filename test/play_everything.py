@@ -50,7 +50,7 @@ def wins_again(seed, earlier, mine, group, price):
 
 
 def play(seed, passes=0):
-    """Passes that many flights first. Returns how many needed prices it played again."""
+    """Passes that many flights first. Returns the most bids that it placed for one flight."""
     rng = random.Random(seed)
     game = subprocess.Popen([os.environ["PROGRAM"], "--seed", str(seed)], text=True, bufsize=1,
                             stdin=subprocess.PIPE, stdout=subprocess.PIPE)
@@ -58,6 +58,7 @@ def play(seed, passes=0):
     flown = set()
     earlier = []
     replayed = 0
+    most_bids = 0
     screen = read_through(game, "^Place your bids")
     for flight in range(6):
         assert "Purses: " + ", ".join(f"{k} {v}" for k, v in purses.items()) in screen, screen
@@ -74,6 +75,7 @@ def play(seed, passes=0):
                     print("bid", group, mine[group], file=game.stdin)
                     assert game.stdout.readline().startswith(f"You bid {mine[group]} for {group}:")
 
+        most_bids = max(most_bids, len(mine))
         print("fly", file=game.stdin)
         screen = read_through(game, "^Place your bids|wins|You win|It's a tie")
         rows = rows_of(screen)
@@ -111,11 +113,14 @@ def play(seed, passes=0):
             assert purses[who] >= 0, screen
 
     assert game.wait() == 0
-    return replayed
+    assert replayed > 0
+    return most_bids
 
 
-for island in [*range(12), 211]:  # Island 211 has a flight with 161 groups.
-    assert play(island) > 0
+for island in range(12):
+    play(island)
+assert play(211) == 161
+assert play(79405, passes=5) == 269
 
-# After five passes, no island below 100,000 has more groups than this one's 269.
-assert play(79405, passes=5) > 0
+# After five passes, no island below 100,000 has more groups than this one.
+assert play(98133, passes=5) == 504
