@@ -41,8 +41,22 @@ pub fn tonnes(group: [Family]) -> Int {
 
 pub fn head_count(group: [Family]) -> Int { group.sum(family => family.elephants.size) }
 
+// The others in the camp who are of this family's clan.
+pub spec fn kin_count(family: Family, camp: [Family]) -> Int {
+  camp.count(
+    other => family.clan is not none and other.clan == family.clan and other.letter != family.letter
+  )
+}
+
+// The clan rule: each family is worth half as much again for each of its kin.
+pub spec fn as_one_group(camp: [Family], keeper: Keeper) -> Int {
+  camp.sum(family => family.worths[Int(keeper)] * (2 + kin_count(family, camp)) / 2)
+}
+
 // What the keeper gets for ending the game with these families in their camp.
 pub fn reward(camp: [Family], keeper: Keeper) -> Int {
+  claim result == as_one_group(camp, keeper)
+
   camp.sum(family => {
     kin = camp.count(other => family.is_kin_of(other))
     family.worths[Int(keeper)] * (100 + kin * kin_bonus_percent) / 100
@@ -51,7 +65,14 @@ pub fn reward(camp: [Family], keeper: Keeper) -> Int {
 
 // What winning the group would add to the reward of a keeper who has this camp.
 pub fn worth(group: [Family], camp: [Family], keeper: Keeper) -> Int {
+  claim result == as_one_group(camp + group, keeper) - as_one_group(camp, keeper)
+
   reward(camp + group, keeper) - reward(camp, keeper)
+}
+
+pub proof fn order_is_ignored(a: [Family], b: [Family], keeper: Keeper) {
+  require is_permutation(a, b)
+  claim as_one_group(a, keeper) == as_one_group(b, keeper)
 }
 
 // The group's name, such as "ACD".

@@ -1,3 +1,4 @@
+import ./island { Island }
 import ./samples { family }
 
 test "kin are worth more together, and strangers and loners aren't" {
@@ -22,6 +23,21 @@ test "a group is worth what it adds to a camp, where only its own kin count" {
   expect worth([b, c], [a], :you) == 110
   expect worth([b], [family('D', 3, 40, "Marula")], :you) == 20
   expect worth([family('E', 5, 10)], [family('F', 5, 20)], :you) == 10
+}
+
+// Rivals divide by a worth, and the shore's table puts a plus sign before the extra.
+test "a camp never makes a group worth less, nor winning one a reward" (
+  seed: Int,
+  places: [u8; 24],
+  keeper: Keeper,
+) {
+  var camp = List<Family>(), group = List<Family>()
+  for at, stay in Island(seed).stays {
+    if places[at] % 3 == 0 { group.push(stay.family) }
+    if places[at] % 3 == 1 { camp.push(stay.family) }
+  }
+
+  expect worth(group, camp, keeper) >= worth(group, [], keeper) >= group.size
 }
 
 test "each keeper has their own worth for a family" {

@@ -44,6 +44,14 @@ pub spec fn spent(won: [Bid], keeper: Keeper) -> Int {
   won.sum(bid => if bid.keeper == keeper { bid.price } else { 0 })
 }
 
+pub spec fn rescued(won: [Bid], keeper: Keeper) -> [Family] {
+  won.filter(bid => bid.keeper == keeper).flat_map(bid => bid.group)
+}
+
+pub spec fn earned(won: [Bid], keeper: Keeper) -> Int {
+  families.as_one_group(rescued(won, keeper), keeper)
+}
+
 pub spec fn are_apart(won: [Bid]) -> Bool {
   every i, a in won {
     every j, b in won { i == j or not auction.share_a_family(a, b) }
@@ -128,11 +136,25 @@ pub fn Game.purse(self, keeper: Keeper) -> Int {
 
 // The families that the keeper has won, in the order that they came.
 pub fn Game.camp(self, keeper: Keeper) -> List<Family> {
+  claim result == rescued(@won, keeper)
+
   @won.filter(bid => bid.keeper == keeper).flat_map(bid => bid.group)
 }
 
 // What the keeper's camp is worth. It's paid when the game ends, so it can't be bid.
-pub fn Game.reward(self, keeper: Keeper) -> Int { families.reward(@camp(keeper), keeper) }
+pub fn Game.reward(self, keeper: Keeper) -> Int {
+  claim result == earned(@won, keeper)
+
+  families.reward(@camp(keeper), keeper)
+}
+
+// The same families bring the same reward, however they were split among flights, in any order.
+pub proof fn only_the_camp_counts(a: Game, b: Game, keeper: Keeper) {
+  require is_permutation(a.camp(keeper), b.camp(keeper))
+  claim a.reward(keeper) == b.reward(keeper)
+
+  families.order_is_ignored(a.camp(keeper), b.camp(keeper), keeper)
+}
 
 pub fn Game.score(self, keeper: Keeper) -> Int { @purse(keeper) + @reward(keeper) }
 
@@ -188,8 +210,26 @@ pub fn Game.is_last_chance(self, family: Family) -> Bool {
 
 // The game as it would be on the next flight if nobody flew on this one, or none if it's the last.
 pub fn Game.ahead(self) -> Game? {
+  claim (result is none) == (@flights_flown + 1 >= @island.lifts.size)
+
   if @flight() >= @island.lifts.size { return none }
   Game { island: @island, flights_flown: @flights_flown + 1, won: @won }
+}
+
+// What was seen ahead comes true, whatever is bid afterward and whoever wins the flight.
+pub proof fn ahead_comes_true(before: Game, seen: Game, after: Game) {
+  require before.ahead() == seen
+  require after.island == before.island,
+    after.flights_flown == before.flights_flown + 1,
+    before.won.is_prefix_of(after.won)
+
+  spec winners = after.won[before.won.size..]
+  claim after.flight() == seen.flight() and after.limit() == seen.limit()
+  claim after.shore()
+    == seen.shore().filter(family => every bid in winners { not bid.group.has(family) })
+  claim every family: Family { after.is_last_chance(family) == seen.is_last_chance(family) }
+
+  flown_are_gone(after.island.stays, seen, after, winners)
 }
 
 // The families on the shore that have these letters, whatever order the letters are in.
@@ -301,6 +341,21 @@ pub fn Game.fly(edit self) -> Outcome {
       and verdict.has_won == @won[earlier..].has(verdict.bid)
       and auction.is_needed_price(verdict.needed, verdict.bid, old @bids, result.limit)
       and verdict.purse == starting_purse - spent(old @won, verdict.bid.keeper)
+      and verdict.camp == rescued(old @won, verdict.bid.keeper)
+  }
+
+  // A winner's reward rises by just what the group was worth to them, and nobody else's changes.
+  claim every verdict in result.verdicts {
+    keeper = verdict.bid.keeper
+    if verdict.has_won {
+      earned(@won, keeper) == earned(old @won, keeper) + verdict.worth()
+    }
+  }
+
+  claim every keeper: Keeper {
+    if @won[earlier..].all(bid => bid.keeper != keeper) {
+      rescued(@won, keeper) == rescued(old @won, keeper)
+    }
   }
 
   claim result.limit == (old @island).lifts[old @flights_flown]
@@ -342,6 +397,12 @@ pub fn Game.fly(edit self) -> Outcome {
 
   prove every keeper: Keeper { spent(@won + winners, keeper) <= starting_purse } by {
     pays_at_most_once(winners, keeper, starting_purse - spent(@won, keeper))
+  }
+
+  prove every win in winners {
+    rescued(@won + winners, win.keeper) == rescued(@won, win.keeper) + win.group
+  } by {
+    camp_gains_the_group(@won, winners, win)
   }
 
   @won.append(winners)

@@ -78,11 +78,13 @@ fn Session.hold_auction(edit self) -> Outcome {
   claim before.won.is_prefix_of(@state.won)
   claim auction.is_chosen(@state.won[before.won.size..], bids, before.limit())
 
-  // What goes on to the report and to the rivals is each bid's true result, needed price and purse.
+  // What goes on to the report and to the rivals is each bid's true result and needed price, and
+  // its keeper's purse and camp.
   claim every verdict in result.verdicts {
     verdict.has_won == @state.won[before.won.size..].has(verdict.bid)
       and auction.is_needed_price(verdict.needed, verdict.bid, bids, before.limit())
       and verdict.purse == game.starting_purse - game.spent(before.won, verdict.bid.keeper)
+      and verdict.camp == game.rescued(before.won, verdict.bid.keeper)
   }
 
   for at, rival in @opponents {
@@ -128,6 +130,7 @@ fn Session.obey(edit self, command: Command) -> Text {
   // Until the flight, nothing that the player does reaches the rivals.
   claim command is :fly
     or (@opponents == old @opponents and @state.is_same_but_for_bids(old @state))
+  claim if command is :ahead | :camps { identical(self, old self) }
 
   match command {
     :bid(letters, coins) => {

@@ -54,3 +54,37 @@ proof fn is_in_a_group_once(group: [Family], setting: Island, name: Text) {
 
   at_most_one(group, family => families.namesakes(family.elephants, name))
 }
+
+// A keeper wins at most one group on a flight, so that's all that their camp gains.
+proof fn camp_gains_the_group(won: [Bid], load: [Bid], win: Bid) {
+  require load.has(win)
+  require every i, a in load {
+    every j, b in load { i == j or a.keeper != b.keeper }
+  }
+
+  claim rescued(won + load, win.keeper) == rescued(won, win.keeper) + win.group
+
+  spec at = load.find(win) else 0
+  prove load == load[..at] + [win] + load[at + 1..]
+  prove load[..at].filter(bid => bid.keeper == win.keeper) == []
+  prove load[at + 1..].filter(bid => bid.keeper == win.keeper) == []
+  prove load.filter(bid => bid.keeper == win.keeper) == [win]
+}
+
+// Of the families that would be waiting after `won`, those in `load` are gone after that too.
+proof fn flown_are_gone(stays: [Stay], seen: Game, after: Game, load: [Bid]) {
+  require after.flights_flown == seen.flights_flown, after.won == seen.won + load
+  claim stays.filter(stay => after.is_waiting(stay)).map(stay => stay.family)
+    == stays
+      .filter(stay => seen.is_waiting(stay))
+      .map(stay => stay.family)
+      .filter(family => every bid in load { not bid.group.has(family) })
+
+  if stays.size > 0 {
+    spec last = stays[stays.size - 1]
+    flown_are_gone(stays[..stays.size - 1], seen, after, load)
+    prove stays == stays[..stays.size - 1] + [last]
+    prove after.is_waiting(last)
+      == (seen.is_waiting(last) and every bid in load { not bid.group.has(last.family) })
+  }
+}
