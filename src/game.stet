@@ -195,6 +195,7 @@ pub fn Game.shore(self) -> List<Family> {
       any earlier in @island.stays[..at] { earlier.family == family }
     }
 
+    // Each family comes from a different stay, and no two stays share a letter.
     invariant has_no_repeats(shore) and families.are_distinct(shore)
 
     is_due = stay.first_flight <= @flight() <= stay.last_flight

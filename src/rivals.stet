@@ -46,6 +46,7 @@ pub fn Rival.bids(self, shore: [Family], limit: Int, purse: Int, camp: [Family])
   groups = families.liftable_groups(shore, limit * @appetite / 100)
   var bids = List<Bid>()
   for group in groups.sorted_by(group => (-@price(group, camp, purse), families.tonnes(group))) {
+    // The two tests below keep the bids few and apart.
     invariant bids.size <= 3 and game.are_apart(bids)
 
     if bids.size == alternatives { break }

@@ -113,6 +113,7 @@ fn Session.fly(edit self) -> Text {
   spec flown = @state
   var moods = List<Text>()
   for edit rival in @opponents {
+    // Learning changes neither the game nor whom a rival bids for.
     invariant identical(@state, flown)
     invariant @opponents.map(opponent => opponent.keeper) == [:zubaida, :hasan, :sinbad]
 

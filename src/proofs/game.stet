@@ -65,10 +65,8 @@ proof fn camp_gains_the_group(won: [Bid], load: [Bid], win: Bid) {
   claim rescued(won + load, win.keeper) == rescued(won, win.keeper) + win.group
 
   spec at = load.find(win) else 0
-  prove load == load[..at] + [win] + load[at + 1..]
   prove load[..at].filter(bid => bid.keeper == win.keeper) == []
   prove load[at + 1..].filter(bid => bid.keeper == win.keeper) == []
-  prove load.filter(bid => bid.keeper == win.keeper) == [win]
 }
 
 // Of the families that would be waiting after `won`, those in `load` are gone after that too.
@@ -83,7 +81,6 @@ proof fn flown_are_gone(stays: [Stay], seen: Game, after: Game, load: [Bid]) {
   if stays.size > 0 {
     spec last = stays[stays.size - 1]
     flown_are_gone(stays[..stays.size - 1], seen, after, load)
-    prove stays == stays[..stays.size - 1] + [last]
     prove after.is_waiting(last)
       == (seen.is_waiting(last) and every bid in load { not bid.group.has(last.family) })
   }
