@@ -23,10 +23,11 @@ Bid on as many groups of families as you like, and then type `fly`. The roc take
     lost  Zubaida  D           5     11  needed 35
     Together, Hasan and Sinbad beat Zubaida, 71 to 64!
 
-- A family is worth 50% more for each other family of its clan in the same group. `worth AB` sizes up a group, `ideas` lists your best ones, and `help` has the other commands.
-- Everyone has 150 coins for the whole game, and a winner pays what they bid. Your score is what's left, plus what the groups that you rescued are worth to you.
+- The families that you win go to your camp. There, each is worth 50% more for each other family of its clan, whichever flight it came on. So a group is worth what it would add: on island 3, AC is worth 69 and ABC 136, and once you have AC, B is worth 67. The shore shows that as `22+45`, and says who has kin of each clan.
+- `worth AB` sizes up a group, `ideas` lists your best ones, `ahead` shows the next flight's lift and shore, `camps` shows the standings, and `help` has the other commands.
+- Everyone has 150 coins for the whole game, and a winner pays what they bid. Your score is what's left, plus your reward, which is what your camp is worth to you.
 - A losing bid shows the price that it needed. If its keeper couldn't have bid that much, it shows their purse too, as in "needed 50, but had 10".
-- Zubaida bids on large groups, Hasan on small ones, and Sinbad in between. They bid more after losing, and less after overpaying.
+- Zubaida bids on large groups, Hasan on small ones, and Sinbad in between. They gather clans too, but don't look ahead. They bid more after losing, and less after overpaying.
 
 ## What's proved
 - A line whose first word is the name of a command other than `bid` is never read as a bid. Splitting the line into words is only tested.
@@ -38,7 +39,11 @@ Bid on as many groups of families as you like, and then type `fly`. The roc take
 - No elephant flies twice, on one flight or across the game, and none flies without its whole family. An elephant is known by its name, and no seed makes an island that has a name twice.
 - A purse is 150 coins less its keeper's winning bids, and never goes below zero.
 - The price that a bid "needed", or that "was enough", is exact. Had just its price been different, the roc would have taken it at that price or more, and left it at any less, ties included. No loser is told that they bid enough. The price may be more than the keeper's purse, so they couldn't always have bid it.
-- The purse that goes to the report with each bid is its keeper's, from before the flight was paid for. When "but had" is printed is only tested.
+- The purse and the camp that go to the report with each bid are its keeper's, from before the flight. When "but had" is printed is only tested.
+- A keeper's reward is what all the families that they've won are worth as one group, by the clan rule. So the same families bring the same reward, however they were split among flights, and in whatever order they came.
+- Winning a group raises a keeper's reward by exactly what it was worth with the camp that they had when they bid, and a keeper who wins nothing keeps the same camp. That the worths shown while you bid go by your camp is only tested.
+- The flight that `ahead` works out comes true, whatever is bid and whoever wins: the next flight has that lift, those families less any that flew, and the same last chances. There's one to show before every flight but the last.
+- Obeying `ahead` or `camps` changes nothing, your bids included.
 - Each auction moves the game on by one flight and clears the bids, and nothing changes a past flight. A family is on the shore from its first flight to its last, unless it has flown, and swims off just when it's left behind by its last.
 - A rival makes at most three bids, in their own name. They're for families on the shore, don't overlap, and are within the roc's limit and the rival's purse.
 - Every bid that a rival makes reaches the auction as it was made, and none is refused. The auction has your bids, and then Zubaida's, Hasan's and Sinbad's, and no others.
@@ -52,9 +57,9 @@ But for the first, the proofs are about the numbers that the game works out, bet
 - That no two families have the same letter is checked whenever an island is made.
 
 ## What's only tested
-- The rest of reading a command, passing it to the game, which reason a refusal gives, and all that's printed, including the "Together" line.
-- Worths, rewards and scores.
-- Which legal bids a rival chooses, that it bids at all, that it ignores what families are worth to you, and whether and how far it adjusts after losing or overpaying.
+- The rest of reading a command, passing it to the game, which reason a refusal gives, and all that's printed, including the "Together" line, the kin on the board, the reunions and the Camp column.
+- That a score is the purse plus the reward, and that a camp never makes a group worth less.
+- Which legal bids a rival chooses, that it bids at all, that it goes by its own camp, that it ignores what families are worth to you, and whether and how far it adjusts after losing or overpaying.
 - The rest of an island: its lifts, its clans, and each family's first and last flight.
 
-src/whole_game.tests plays generated games, and checks each flight's rows, its "Together" line and the final scores against a plain model, which borrows the real islands and rivals. test/play_everything.py plays the built program with a bid on every group. It checks the winners against every load of the bids that are shown, and plays flights again at the needed price and at a coin less.
+src/whole_game.tests plays generated games, and checks each flight's worths, kin lines, rows, "Together" line, reunions, standings and `ahead` against a plain model, which borrows the real islands and rivals. test/play_everything.py plays the built program with a bid on every group. It checks the winners against every load of the bids that are shown, and plays flights again at the needed price and at a coin less.
