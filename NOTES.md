@@ -1,5 +1,8 @@
 # Notes
 
+## Open questions
+- Should a report ever say that less than the fare "was enough"? The fare's ticket has a flight reported as before, but then `E 6` on island 44 with `--fare 3` would get "1 was enough", though a bid of 1 is refused. That breaks rule 5, so for now the price that was enough is never below the group's fare, and that row says "just enough". The same goes for the rivals, who adjust by that price, so one who paid just the fare hasn't overpaid (rule 9).
+
 ## Rules that must always hold
 1. The roc takes the bids that bring in the most money that it can lift, and is never overloaded.
 2. A keeper wins at most one group on a flight, and gets the whole of it.
@@ -14,6 +17,8 @@
 11. Winning a group raises a keeper's reward by exactly what it was worth to them when they bid.
 12. The same families in a camp bring the same reward, however they were split among flights, and in whatever order they came.
 13. What `ahead` shows comes true: the next flight has that lift, and its shore has just those families, less any that flew.
+14. No group ever flies for less than its fare, whoever bid for it.
+15. Without `--fare`, no group has a fare, and nothing in a game goes by one or speaks of one.
 
 ## Other rules
 - Families and clans are different ties. A family is never split, but a clan may be.
@@ -26,7 +31,10 @@
 - `ahead` gives the next flight's lift, and the shore's table as it would be then if nobody flew now, with no kin lines. Its "last chance" speaks of that flight, and its newcomers can't be bid on early. On the sixth flight it only says "This is the last flight."
 - `ahead` and `camps` change nothing, and leave the player's bids standing.
 - If two loads pay the same, the one with more elephants flies. If that's equal too, the one with the earliest bid that the other lacks does. The player bids first, and then Zubaida, Hasan and Sinbad.
-- A price is a whole number of coins, from 1 to the keeper's purse. Each alternative may be for the whole purse, since only one can win.
+- `--fare N` sets a fare of N coins a tonne for the whole game. N is a whole number from 1 to 20, and anything else is refused with exit code 2. A group's fare is N times its tonnes. It's the least that anyone may bid, and isn't charged on top.
+- With a fare, the board says "The roc's fare is 3 coins a tonne." straight after the purses. `worth`, `ideas`, `ahead`, the opening story and `help` don't mention it.
+- A bid below the fare, even of 0 or less, is refused with the group's weight and fare, and any earlier bid on that group stands. Wrong letters and too much weight are reported before the fare, and too small a purse after it.
+- A price is a whole number of coins, from the group's fare, or 1 if there's none, to the keeper's purse. Each alternative may be for the whole purse, since only one can win.
 - A second bid on a group replaces the first, and counts as the later bid. Bids don't carry over to the next flight.
 - A bid on a group that's too heavy for this flight is refused. Letters may be in any order or case, and a repeated one counts once.
 - A command's name is the whole of a line's first word, in either case. `look`, `ahead`, `camps`, `fly`, `ideas` or `quit` with anything after it is refused as unknown, and changes nothing. Any word that isn't a command, and then a number, is a bid, as `OLK 4` and `looks 4` are. So is `bid look 4`.
@@ -38,5 +46,6 @@
 - The roc lifts 9 to 13 tonnes. Six families arrive for the first flight and for the last, and three for each of the others.
 - Each keeper has a private worth for each family. Loners tend to be worth more, and so does every family to Hasan.
 - A rival makes up to three bids that don't overlap, at 30% to 90% of their worth rounded down, or its whole purse if that's less. It goes by its own camp, and doesn't look ahead.
-- After a flight, the percentage of a rival who overpaid moves halfway down to the least whole one that would have been enough, and a loser's halfway up to what their nearest miss needed. So a rival who overpaid by under 1% of the worth, or lost only for want of coins, may stay as they were. No mood is printed for a rival who hasn't changed.
+- A rival never raises a price to meet the fare. It passes over a group whose price would be below its fare, even if that's only for want of coins. Such a group isn't one of its three bids, and doesn't keep it from bidding on some of the same families.
+- After a flight, the percentage of a rival who overpaid moves halfway down to the least whole one that would have been enough, and a loser's halfway up to what their nearest miss needed. So a rival who overpaid by under 1% of the worth, or lost only for want of coins, may stay as they were. One who made no bid always does. No mood is printed for a rival who hasn't changed.
 - `quit` or the end of the input stops the game, and shows the scores so far without a winner. Bids that haven't flown are dropped.
