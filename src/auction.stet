@@ -6,6 +6,9 @@ import ./keepers { Keeper }
 
 pub type Price = Int where it >= 1
 
+// The least that the roc takes for each tonne, in coins. A game may have no fare.
+pub type Fare = Int where 1 <= it <= 20
+
 // An offer to pay the price if the whole group flies.
 pub data Bid { keeper: Keeper, group: List<Family>, price: Price }
 
@@ -13,6 +16,11 @@ pub spec fn weight(bid: Bid) -> Int {
   claim result >= 0
 
   families.weight(bid.group)
+}
+
+// The price is at least a coin, and at least the fare for every tonne of the group.
+pub spec fn is_allowed(coins: Int, group: [Family], fare: Fare?) -> Bool {
+  coins >= 1 and if fare is some(rate) { coins >= rate * families.weight(group) }
 }
 
 pub spec fn money(load: [Bid]) -> Int { load.sum(bid => bid.price) }
@@ -74,6 +82,14 @@ pub fn Bid.tonnes(self) -> Int {
   claim result == weight(self)
 
   families.tonnes(@group)
+}
+
+// The least that anyone may bid for the group.
+pub fn least_bid(group: [Family], fare: Fare?) -> Price {
+  claim every coins: Int { is_allowed(coins, group, fare) == (coins >= result) }
+
+  rate = fare else return 1
+  max(rate * families.tonnes(group), 1)
 }
 
 pub fn takings(load: [Bid]) -> Int {

@@ -1,7 +1,7 @@
 // The state of a game, and the only ways to change it: placing a bid, dropping one, and flying.
 part proofs/game
 
-import ./auction { Bid, Price }
+import ./auction { Bid, Fare, Price }
 import ./families { Family }
 import ./island { Island, Stay }
 import ./keepers { Keeper }
@@ -10,6 +10,7 @@ pub const starting_purse = 150
 
 pub type Game {
   pub readonly island: Island,
+  pub readonly fare: Fare?,
   pub readonly flights_flown: Size = 0,
   pub readonly bids: List<Bid> = [],  // For the coming flight, in the order that they were placed.
   pub readonly won: List<Bid> = [],   // The winning bids of all flights so far.
@@ -22,8 +23,11 @@ pub type Game {
   // No family is split or made up: each one that's bid on or flown is the island's, and is whole.
   claim every bid in @won { @island.has_families(bid.group) }
   claim every bid in @bids { @island.has_families(bid.group) }
+  // No group flies for less than its fare.
+  claim every bid in @won { auction.is_allowed(bid.price, bid.group, @fare) }
   // So any bid that's been placed has to be one that could win without breaking those rules.
   claim every bid in @bids { is_safe_to_accept(bid, @won) }
+  claim every bid in @bids { auction.is_allowed(bid.price, bid.group, @fare) }
   // Bids are only for a flight that's still to come, and each could fly on it alone.
   claim @flights_flown <= @island.lifts.size
   claim every bid in @bids {
@@ -33,9 +37,10 @@ pub type Game {
   claim every i, a in @bids {
     every j, b in @bids { i == j or a.keeper != b.keeper or a.group != b.group }
   }
-  // Nothing changes the island, or a flight that has flown.
+  // Nothing changes the island, the fare or a flight that has flown.
   claim every method {
     @island == old @island
+      and @fare == old @fare
       and (old @won).is_prefix_of(@won)
       and @flights_flown >= old @flights_flown
   }
@@ -87,6 +92,7 @@ pub type Refusal =
   | no_families
   | not_on_shore(Char)
   | too_heavy(tonnes: Int, limit: Int)
+  | below_fare(tonnes: Int, fare: Price)
   | price_too_low
   | cannot_afford(purse: Int)
   | no_such_bid
@@ -114,7 +120,7 @@ pub spec fn Game.is_same_but_for_bids(self, other: Game) -> Bool {
   identical(self, Game { ..other, bids: @bids })
 }
 
-pub fn Game.new(take island: Island) -> Game { Game { island } }
+pub fn Game.new(take island: Island, fare: Fare? = none) -> Game { Game { island, fare } }
 
 pub fn Game.is_over(self) -> Bool { @flights_flown >= @island.lifts.size }
 
@@ -214,7 +220,7 @@ pub fn Game.ahead(self) -> Game? {
   claim (result is none) == (@flights_flown + 1 >= @island.lifts.size)
 
   if @flight() >= @island.lifts.size { return none }
-  Game { island: @island, flights_flown: @flights_flown + 1, won: @won }
+  Game { island: @island, fare: @fare, flights_flown: @flights_flown + 1, won: @won }
 }
 
 // What was seen ahead comes true, whatever is bid afterward and whoever wins the flight.
@@ -283,7 +289,8 @@ pub fn Game.place(edit self, keeper: Keeper, letters: Str, coins: Int) -> Bid {
   claim succeeds
     == ((old self).is_a_group(letters)
       and families.weight(named) <= (old @island).lifts[old @flights_flown]
-      and 1 <= coins <= starting_purse - spent(old @won, keeper))
+      and auction.is_allowed(coins, named, old @fare)
+      and coins <= starting_purse - spent(old @won, keeper))
 
   // It's the bid that was asked for, it comes last, and the others stay as they were.
   claim if succeeds {
@@ -297,6 +304,8 @@ pub fn Game.place(edit self, keeper: Keeper, letters: Str, coins: Int) -> Bid {
   group = @group(letters)
   tonnes = families.tonnes(group)
   if tonnes > @limit() { fail Refusal.too_heavy(tonnes, @limit()) }
+  least = auction.least_bid(group, @fare)
+  if @fare is not none and coins < least { fail Refusal.below_fare(tonnes, least) }
   price = Price.of(coins) else fail Refusal.price_too_low
   if price > @purse(keeper) { fail Refusal.cannot_afford(@purse(keeper)) }
 

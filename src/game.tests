@@ -41,6 +41,26 @@ test "a bid that can't be honored is refused" {
   expect game.bids.is_empty()
 }
 
+test "nobody may bid less than the fare, and an earlier bid stands" {
+  keeper = each(Keeper.all)
+  var game = Game(small_island(), 3)
+  bid = game.place(keeper, "A", 12)
+  expect game.place(keeper, "A", each(11, 1, 0, -1, Int.min_value())) fails :below_fare(4, 12)
+  expect game.place(keeper, "AC", 20) fails :below_fare(7, 21)
+  expect game.bids == [bid]
+  _ = game.fly()
+  expect game.purse(keeper) == 138  // The fare isn't charged on top.
+  expect game.place(keeper, "E", 5) fails :below_fare(2, 6)
+}
+
+test "the fare is looked at after the letters and the weight, and before the purse" {
+  var game = Game(small_island(), 20)
+  expect game.place(:you, "AE", 1) fails :not_on_shore('E')
+  expect game.place(:you, "AD", 1) fails :too_heavy(9, 8)
+  expect game.place(:you, "AB", 159) fails :below_fare(8, 160)
+  expect game.place(:you, "AB", 160) fails :cannot_afford(150)
+}
+
 test "each alternative may be for the whole purse" {
   var game = Game(small_island())
   for letters in ["A", "B", "C"] { _ = game.place(:you, letters, starting_purse) }

@@ -151,6 +151,8 @@ pub fn refusal(reason: Refusal) -> Text {
     :not_on_shore(_) => "Families are named by the letters A to Z.\n"
     :too_heavy(tonnes, limit) =>
       "That group weighs {tonnes} tonnes, and the roc can only lift {limit}.\n"
+    :below_fare(tonnes, fare) =>
+      "That group weighs {tonnes} tonnes, so its fare is {coins(fare)}.\n"
     :price_too_low => "A bid has to be at least 1 coin.\n"
     :cannot_afford(purse) => "You only have {coins(purse)}.\n"
     :no_such_bid => "You have no bid on that group.\n"
