@@ -1,5 +1,5 @@
 // The computer's keepers: what they bid, and how they adjust to each flight's results.
-import ./auction { Bid }
+import ./auction { Bid, Fare }
 import ./families { Family }
 import ./game { Verdict }
 import ./keepers { Keeper }
@@ -25,12 +25,25 @@ fn Rival.price(self, group: [Family], camp: [Family], purse: Int) -> Int {
 }
 
 // Bids on the groups that the rival would pay most for, and when the purse runs low, the lightest
-// of those. They don't overlap, so that one may fit beside whatever else wins.
+// of those. They don't overlap, so that one may fit beside whatever else wins. A group
+// whose price would be below its fare is passed over.
 // A rival is never given the game itself, which has the other keepers' sealed bids.
-pub fn Rival.bids(self, shore: [Family], limit: Int, purse: Int, camp: [Family]) -> List<Bid> {
+pub fn Rival.bids(
+  self,
+  shore: [Family],
+  limit: Int,
+  purse: Int,
+  camp: [Family],
+  fare: Fare?,
+) -> List<Bid> {
   claim result.size <= 3
   claim every bid in result {
     bid.keeper == @keeper and bid.group.size > 0 and bid.price <= purse
+  }
+
+  // No price is below the fare, or was raised to meet it.
+  claim every bid in result {
+    auction.is_allowed(bid.price, bid.group, fare) and bid.price == @price(bid.group, camp, purse)
   }
 
   claim if limit >= 0 {
@@ -52,7 +65,7 @@ pub fn Rival.bids(self, shore: [Family], limit: Int, purse: Int, camp: [Family])
     if bids.size == alternatives { break }
     if bids.any(bid => bid.group.any(family => group.has(family))) { continue }
     price = @price(group, camp, purse)
-    if price >= 1 { bids.push(Bid { keeper: @keeper, group, price }) }
+    if price >= auction.least_bid(group, fare) { bids.push(Bid { keeper: @keeper, group, price }) }
   }
 
   bids

@@ -2,8 +2,8 @@ import ./game { Game }
 import ./island { Island }
 import ./samples { family, small_island }
 
-fn offers(rival: Rival, limit: Int, purse: Int, camp: [Family] = []) -> Text {
-  bids = rival.bids(Game(small_island()).shore(), limit, purse, camp)
+fn offers(rival: Rival, limit: Int, purse: Int, camp: [Family] = [], fare: Fare? = none) -> Text {
+  bids = rival.bids(Game(small_island()).shore(), limit, purse, camp, fare)
   bids.map(bid => "{families.letters(bid.group)} {bid.price}").join(", ")
 }
 
@@ -19,6 +19,24 @@ test "a rival favors kin of its own camp, and prices them by what they'd add" {
   small = Rival { keeper: :hasan, appetite: 50, boldness: 50 }
   expect offers(small, 8, 100, [family('Y', 3, 30, "Baobab")]) == "A 22, B 15, C 8"
   expect offers(small, 8, 100, [family('Y', 3, 30, "Teak"), family('Z', 3)]) == "A 10, C 8, B 5"
+}
+
+test "a rival passes over a group whose price is below its fare, and goes on to its next choice" {
+  large = Rival { keeper: :zubaida, appetite: 100, boldness: 50 }
+  expect offers(large, 8, 100, fare: 2) == "AB 22, CD 20"
+  expect offers(large, 8, 100, fare: 3) == ""
+
+  // With 14 coins, it can pay the fare for 7 tonnes, and with 13 it can't.
+  expect offers(large, 8, 14, fare: 2) == "AC 14, D 12"
+  expect offers(large, 8, 13, fare: 2) == "D 12, A 10, C 8"
+}
+
+test "a group that's passed over isn't one of the three bids, and leaves its families free" {
+  shore = [family('A', 2, 2), family('B', 2, 16), family('C', 3, 24), family('D', 3, 24)]
+  rival = Rival { keeper: :hasan, appetite: 100, boldness: 50 }
+  expect rival.bids(shore, 4, 100, [], none).map(bid => families.letters(bid.group))
+    == ["C", "D", "AB"]
+  expect rival.bids(shore, 4, 100, [], 4).map(bid => families.letters(bid.group)) == ["C", "D", "B"]
 }
 
 fn verdict(keeper: Keeper, has_won: Bool, needed: auction.Price) -> Verdict {
@@ -65,7 +83,7 @@ test "a rival's bids are legal, and never more than the group is worth" (
   var state = Game(Island(seed))
   (shore, camp) = shore_and_camp(state, in_camp)
   for rival in lineup {
-    for bid in rival.bids(shore, state.limit(), min(Int(purse), game.starting_purse), camp) {
+    for bid in rival.bids(shore, state.limit(), min(Int(purse), game.starting_purse), camp, none) {
       expect state.place(rival.keeper, families.letters(bid.group), bid.price) == bid
       expect bid.price <= purse and bid.price < families.worth(bid.group, camp, rival.keeper)
     }
@@ -81,7 +99,7 @@ test "a rival with coins does bid, at 30% to 90% of the worth, or else the whole
   state = Game(Island(seed))
   (shore, camp) = shore_and_camp(state, in_camp)
   rival = Rival { ..lineup[each(0..3)], boldness }
-  bids = rival.bids(shore, state.limit(), purse, camp)
+  bids = rival.bids(shore, state.limit(), purse, camp, none)
   for bid in bids {
     worth = families.worth(bid.group, camp, rival.keeper)
     expect bid.price <= worth * 90 / 100 and (bid.price >= worth * 30 / 100 or bid.price == purse)
@@ -98,6 +116,31 @@ test "a rival with coins does bid, at 30% to 90% of the worth, or else the whole
   expect bids.size == 3 or purse == 0 or not is_left
 }
 
+test "with a fare, each bid is the rival's best choice of those that meet it and don't overlap" (
+  seed: Int,
+  boldness: Boldness,
+  purse: u8,
+  in_camp: [Bool; 6],
+  fare: Fare,
+) {
+  (shore, camp) = shore_and_camp(Game(Island(seed)), in_camp)
+  rival = Rival { ..lineup[each(0..3)], boldness }
+  var choices = families.liftable_groups(shore, 12 * rival.appetite / 100).filter_map(group => {
+    price = min(families.worth(group, camp, rival.keeper) * boldness / 100, Int(purse))
+    if price < fare * families.tonnes(group) { return none }
+    Bid { keeper: rival.keeper, group, price }
+  })
+
+  var expected = List<Bid>()
+  while expected.size < 3 {
+    best = copy (choices.min_by(bid => (-bid.price, bid.tonnes())) else break)
+    choices.retain(bid => not bid.group.any(member => best.group.has(member)))
+    expected.push(best)
+  }
+
+  expect rival.bids(shore, 12, purse, camp, fare) == expected
+}
+
 test "a rival doesn't look at what a family is worth to the player" (
   seed: Int,
   worth: u8,
@@ -108,8 +151,9 @@ test "a rival doesn't look at what a family is worth to the player" (
   for edit member in changed { member.worths[Int(Keeper.you)] = worth }
   for edit member in changed_camp { member.worths[Int(Keeper.you)] = worth }
   for rival in lineup {
-    expect rival.bids(shore, 10, 100, camp).map(bid => (families.letters(bid.group), bid.price))
-      == rival.bids(changed, 10, 100, changed_camp)
+    expect rival.bids(shore, 10, 100, camp, none)
+        .map(bid => (families.letters(bid.group), bid.price))
+      == rival.bids(changed, 10, 100, changed_camp, none)
         .map(bid => (families.letters(bid.group), bid.price))
   }
 }

@@ -1,5 +1,5 @@
 // One sitting at the game: takes each line that the player types, and returns the reply.
-import ./auction { Bid }
+import ./auction { Bid, Fare }
 import ./commands { Command }
 import ./families
 import ./game { Game, Outcome }
@@ -30,8 +30,8 @@ pub type Session { state: Game, opponents: List<Rival>, has_quit: Bool = false }
     }
   }
 
-pub fn Session.new(take setting: Island) -> Session {
-  Session { state: Game(setting), opponents: rivals.lineup }
+pub fn Session.new(take setting: Island, fare: Fare? = none) -> Session {
+  Session { state: Game(setting, fare), opponents: rivals.lineup }
 }
 
 pub fn Session.is_over(self) -> Bool { @has_quit or @state.is_over() }
@@ -39,7 +39,13 @@ pub fn Session.is_over(self) -> Bool { @has_quit or @state.is_over() }
 pub fn Session.opening(self) -> Text { "{views.story}\n" + views.help + views.board(@state) }
 
 fn bids_of(rival: Rival, state: Game) -> List<Bid> {
-  rival.bids(state.shore(), state.limit(), state.purse(rival.keeper), state.camp(rival.keeper))
+  rival.bids(
+    state.shore(),
+    state.limit(),
+    state.purse(rival.keeper),
+    state.camp(rival.keeper),
+    state.fare,
+  )
 }
 
 // Bids are sealed: a rival's are the same whatever anyone else has bid for this flight.

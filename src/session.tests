@@ -432,3 +432,24 @@ test "the opening tells of camps, and the help has the commands for them" {
     "  camps       show the scores so far, and the families in each camp",
   ]
 }
+
+test "rivals leave out the groups that they wouldn't pay the fare for" {
+  var sitting = Session(Island(3), 3)
+  for line in ["F 15", "AB 30"] { _ = sitting.respond(line) }
+  expect sitting.respond("fly").lines()[6..13] == [
+    "WON   Hasan    F           4     17  16 was enough",
+    "WON   Sinbad   BC          8     54  47 was enough",
+    "lost  You      F           4     15  needed 17 (worth 12 to you)",
+    "lost  You      AB          8     30  needed 54 (worth 66 to you)",
+    "lost  Zubaida  AEF        11     64  needed 72",
+    "Together, Hasan and Sinbad beat Zubaida, 71 to 64!",
+    "Zubaida grows bolder. Hasan grows thriftier. Sinbad grows thriftier.",
+  ]
+}
+
+test "a rival with no bid stays as bold as it was" {
+  var sitting = Session(Island(3), 20)
+  expect sitting.respond("fly")
+    .starts_with("\nNobody bids, and the roc flies off empty.\n\n=== Flight 2")
+  expect sitting.opponents == rivals.lineup
+}

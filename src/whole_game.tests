@@ -330,7 +330,7 @@ test "a whole game prints what the rules say" (seed: Int, flights: [Moves; 6]) {
     if at > 0 { check_ahead(preview, screen, at + 1, limit, flown) }
 
     theirs = opponents.flat_map(rival => {
-      rival.bids(shore, limit, purses[Int(rival.keeper)], camps[Int(rival.keeper)])
+      rival.bids(shore, limit, purses[Int(rival.keeper)], camps[Int(rival.keeper)], none)
     })
 
     var mine = List<Bid>()
