@@ -156,14 +156,14 @@ pub spec fn with_offer(bids: [Bid], offer: Bid) -> [Bid] {
   bids.map(bid => if bid.keeper == offer.keeper and bid.group == offer.group { offer } else { bid })
 }
 
-// With the other bids unchanged, the roc's rule takes this bid at `needed` or more, and never at
-// less.
-pub spec fn is_needed_price(needed: Int, bid: Bid, bids: [Bid], limit: Int) -> Bool {
+// With the other bids unchanged, this bid is allowed and wins at `needed` or more. At any less,
+// it's below the fare or the roc's rule leaves it.
+pub spec fn is_needed_price(needed: Int, bid: Bid, bids: [Bid], limit: Int, fare: Fare?) -> Bool {
   every price: Price {
     every winners: Load {
       offer = Bid { ..bid, price }
       if is_chosen(winners.bids, with_offer(bids, offer), limit) {
-        winners.bids.has(offer) == (price >= needed)
+        (is_allowed(price, bid.group, fare) and winners.bids.has(offer)) == (price >= needed)
       }
     }
   }
@@ -196,11 +196,14 @@ pub fn would_win(bid: Bid, price: Price, bids: [Bid], limit: Size) -> Bool {
 }
 
 // The least that this bid could have offered and won, had every other bid stayed as it was.
-pub fn least_winning_price(bid: Bid, bids: [Bid], limit: Size) -> Price {
+// That's never below the fare, as such a bid would have been refused.
+pub fn least_winning_price(bid: Bid, bids: [Bid], limit: Size, fare: Fare?) -> Price {
   require bids.has(bid), bid.tonnes() <= limit
-  claim is_needed_price(result, bid, bids, limit)
+  claim is_needed_price(result, bid, bids, limit, fare)
   claim every price: Price {
-    if would_win(bid, price, bids, limit) returns wins { wins == (price >= result) }
+    if would_win(bid, price, bids, limit) returns wins {
+      (is_allowed(price, bid.group, fare) and wins) == (price >= result)
+    }
   }
 
   competing = bids.filter(other => not other.is_same_request(bid))
@@ -219,6 +222,7 @@ pub fn least_winning_price(bid: Bid, bids: [Bid], limit: Size) -> Price {
     any_price_but_the_tie(bid, price, bids, limit, competing, others, without_bid, beside_bid)
   }
 
-  if tying_price < 1 { return 1 }
+  least = least_bid(bid.group, fare)
+  if tying_price < least { return least }
   if would_win(bid, tying_price, bids, limit) { tying_price } else { tying_price + 1 }
 }

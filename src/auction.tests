@@ -77,19 +77,29 @@ test "a bid needs only what its companions don't make up" {
   mine = bid(:you, [family('A', 5)], 10)
   small = bid(:hasan, [family('C', 4)], 25)
   bids = [large, mine, small]
-  expect least_winning_price(mine, bids, 10) == 26  // At 25 it ties, with fewer elephants.
-  expect least_winning_price(small, bids, 10) == 41
-  expect least_winning_price(large, bids, 10) == 35
+  expect least_winning_price(mine, bids, 10, none) == 26  // At 25 it ties, with fewer elephants.
+  expect least_winning_price(small, bids, 10, none) == 41
+  expect least_winning_price(large, bids, 10, none) == 35
 }
 
 test "a bid has to beat its keeper's own alternatives too" {
   bids = [bid(:you, [family('A', 2)], 30), bid(:you, [family('B', 2)], 6)]
-  expect least_winning_price(bids[1], bids, 10) == 31
+  expect least_winning_price(bids[1], bids, 10, none) == 31
 }
 
 test "a bid that's in nobody's way needs one coin" {
   bids = [bid(:you, [family('A', 2)], 30), bid(:hasan, [family('B', 2)], 6)]
-  expect least_winning_price(bids[0], bids, 10) == 1
+  expect least_winning_price(bids[0], bids, 10, none) == 1
+}
+
+test "a bid needs its fare, or more if it has another to beat" {
+  bids = [bid(:you, [family('A', 2)], 30), bid(:hasan, [family('A', 2)], 6)]
+  expect least_winning_price(bids[0], bids[..1], 10, 3) == 6
+  expect least_winning_price(bids[0], bids, 10, 2) == 6
+  expect least_winning_price(bids[1], bids, 10, 3) == 31
+
+  // At its fare, the later bid only ties.
+  expect least_winning_price(bids[0], bids.reversed(), 10, 3) == 7
 }
 
 test "the needed price wins, and a coin less loses" (offers: List<Offer>, limit: Limit) {
@@ -101,7 +111,7 @@ test "the needed price wins, and a coin less loses" (offers: List<Offer>, limit:
 
   for at, entry in bids {
     if entry.tonnes() > limit { continue }
-    needed = least_winning_price(entry, bids, limit)
+    needed = least_winning_price(entry, bids, limit, none)
     for price in max(needed - 1, 1)..=needed {
       var changed = copy bids
       changed[at].price = price

@@ -349,7 +349,7 @@ pub fn Game.fly(edit self) -> Outcome {
   claim every at, verdict in result.verdicts {
     verdict.bid == (old @bids)[at]
       and verdict.has_won == @won[earlier..].has(verdict.bid)
-      and auction.is_needed_price(verdict.needed, verdict.bid, old @bids, result.limit)
+      and auction.is_needed_price(verdict.needed, verdict.bid, old @bids, result.limit, old @fare)
       and verdict.purse == starting_purse - spent(old @won, verdict.bid.keeper)
       and verdict.camp == rescued(old @won, verdict.bid.keeper)
   }
@@ -375,6 +375,11 @@ pub fn Game.fly(edit self) -> Outcome {
     verdict.has_won == (verdict.bid.price >= verdict.needed)
   }
 
+  // Nobody is told of a price that would have been refused as too low.
+  claim every verdict in result.verdicts {
+    auction.is_allowed(verdict.needed, verdict.bid.group, old @fare)
+  }
+
   // Those who swim are just the families whose last flight this was, and who weren't on it.
   claim every family: Family {
     result.swimmers.has(family) == any stay in @island.stays {
@@ -391,7 +396,7 @@ pub fn Game.fly(edit self) -> Outcome {
   limit = @limit()
   winners = auction.best_load(@bids, limit)
   verdicts = @bids.map(bid => {
-    needed = auction.least_winning_price(bid, @bids, limit)
+    needed = auction.least_winning_price(bid, @bids, limit, @fare)
     Verdict {
       bid,
       has_won: winners.has(bid),

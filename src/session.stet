@@ -88,7 +88,7 @@ fn Session.hold_auction(edit self) -> Outcome {
   // its keeper's purse and camp.
   claim every verdict in result.verdicts {
     verdict.has_won == @state.won[before.won.size..].has(verdict.bid)
-      and auction.is_needed_price(verdict.needed, verdict.bid, bids, before.limit())
+      and auction.is_needed_price(verdict.needed, verdict.bid, bids, before.limit(), before.fare)
       and verdict.purse == game.starting_purse - game.spent(before.won, verdict.bid.keeper)
       and verdict.camp == game.rescued(before.won, verdict.bid.keeper)
   }

@@ -453,3 +453,24 @@ test "a rival with no bid stays as bold as it was" {
     .starts_with("\nNobody bids, and the roc flies off empty.\n\n=== Flight 2")
   expect sitting.opponents == rivals.lineup
 }
+
+test "the price that was enough is one that could have been bid" {
+  (coins, remark) = each((6, "just enough"), (9, "6 was enough"))
+  var sitting = Session(Island(44), 3)
+  expect sitting.respond("E 5") == "That group weighs 2 tonnes, so its fare is 6 coins.\n"
+  _ = sitting.respond("E {coins}")
+  expect sitting.respond("fly").lines()[6]
+    == "WON   You      E           2      {coins}  {remark} (worth 16 to you)"
+}
+
+test "a rival has only overpaid by what's above the fare" {
+  (worth, remark, boldness) = each((40, "just enough", 50), (50, "20 was enough", 45))
+  stays = [Stay { family: family('A', 4, worth), first_flight: 1, last_flight: 2 }]
+  var sitting = Session(Island.of(stays, [8, 8]), 5)
+  for edit rival in sitting.opponents {
+    rival.boldness = if rival.keeper == :hasan { 50 } else { 30 }
+  }
+
+  expect sitting.respond("fly").lines()[6].ends_with("  {remark}")
+  expect sitting.opponents.map(rival => Int(rival.boldness)) == [30, boldness, 30]
+}
