@@ -128,12 +128,14 @@ pub fn ideas(state: Game) -> Text {
 // All that the player may know before a flight.
 pub fn board(state: Game) -> Text {
   purses = Keeper.all.map(keeper => "{keeper.title} {state.purse(keeper)}").join(", ")
+  fare = if state.fare is some(rate) { "The roc's fare is {coins(rate)} a tonne.\n" } else { "" }
   camp = state.camp(:you)
   own_bids = state.bids.filter(bid => bid.keeper == :you).map(bid => own_bid(bid, camp)).join("")
   "\n=== Flight {state.flight()} of {state.island.lifts.size}: the roc can lift {state.limit()} tonnes ===\n"
     + shore(state)
     + kin_in_camps(state)
     + "Purses: {purses}\n"
+    + fare
     + own_bids
     + "Place your bids, and then type fly.\n"
 }
