@@ -1,6 +1,6 @@
 // Plays whole games a line at a time, and checks what's printed against a model of NOTES.md.
 // The model asks the real rivals what they'd bid, but does so before the player has typed anything.
-import ./auction { Bid, Price }
+import ./auction { Bid, Fare, Price }
 import ./families { Family }
 import ./game { Verdict }
 import ./island { Island }
@@ -12,6 +12,10 @@ fn name_of(group: [Family]) -> Text { group.map(family => "{family.letter}").joi
 
 fn weight_of(group: [Family]) -> Int {
   group.flat_map(family => family.elephants).sum(elephant => elephant.tonnes)
+}
+
+fn least_for(group: [Family], fare: Fare?) -> Int {
+  if fare is some(rate) { rate * weight_of(group) } else { 1 }
 }
 
 fn reward_of(camp: [Family], keeper: Keeper) -> Int {
@@ -77,6 +81,7 @@ fn checked_rows(
   report: Str,
   bids: [Bid],
   limit: Int,
+  fare: Fare?,
   purses: [Int],
   camps: Camps,
 ) -> List<Verdict> {
@@ -106,7 +111,9 @@ fn checked_rows(
       else => panic("not a remark")
     }
 
-    for price in max(needed - 1, 1)..=needed {
+    least = least_for(bid.group, fare)
+    expect bid.price >= least and needed >= least
+    for price in max(needed - 1, least)..=needed {
       var changed = copy prices
       changed[at] = price
       expect winners_at(changed, loads)[at] == (price == needed)
@@ -197,7 +204,21 @@ fn check_kin(screen: Str, shore: [Family], camps: Camps) {
     }
   }
 
-  expect lines[heading + 1 + shore.size..lines.size - 2].join("\n") == kin_lines.join("\n")
+  purses_at = lines.find_where(line => line.starts_with("Purses: ")) else panic("no purses")
+  expect lines[heading + 1 + shore.size..purses_at].join("\n") == kin_lines.join("\n")
+}
+
+// Checks the lines that follow the purses, on a board that has no bids.
+fn check_fare(screen: Str, fare: Fare?) {
+  fare_line = match fare {
+    none => ""
+    some(1) => "The roc's fare is 1 coin a tonne.\n"
+    some(rate) => "The roc's fare is {rate} coins a tonne.\n"
+  }
+
+  from_purses = screen.cut_text("\nPurses: ").1 else panic("no purses")
+  expect from_purses.cut('\n').1 == "{fare_line}Place your bids, and then type fly.\n"
+  expect screen.count("fare") == Int(fare is not none)
 }
 
 // The reunions come straight after the rows and any "Together" line, and nowhere else.
@@ -255,8 +276,22 @@ fn check_standings(screen: Str, heads: [Int], rewards: [Int], purses: [Int], cam
 // A group is up to three families, by their places on the shore. Matching a rival makes for ties.
 type Picks = [u8; 3]
 type Coins = Int where 0 <= it <= 90
-type Move = bid(Picks, Coins) | match_rival(u8) | raise(u8) | drop(u8) | ideas
+type Margin = Int where -1 <= it <= 2
+
+type Move =
+  | bid(Picks, Coins)
+  | near_fare(Picks, Margin)
+  | match_rival(u8)
+  | raise(u8)
+  | drop(u8)
+  | ideas
+
 type Moves = List<Move> where it.size <= 6
+
+fn picked_from(shore: [Family], picks: Picks) -> List<Family> {
+  picked = picks.map(pick => shore[Int(pick) % shore.size].letter)
+  shore.filter(family => picked.has(family.letter))
+}
 
 // Types the move, and keeps `mine` as the player's bids should then be.
 fn make_move(
@@ -266,13 +301,15 @@ fn make_move(
   shore: [Family],
   theirs: [Bid],
   limit: Int,
+  fare: Fare?,
   purse: Int,
   camps: Camps,
 ) {
   (group, coins) = match move {
-    :bid(picks, offered) => {
-      picked = picks.map(pick => shore[Int(pick) % shore.size].letter)
-      (shore.filter(family => picked.has(family.letter)), Int(offered))
+    :bid(picks, offered) => (picked_from(shore, picks), Int(offered))
+    :near_fare(picks, margin) => {
+      picked = picked_from(shore, picks)
+      (picked, least_for(picked, fare) + margin)
     }
     :match_rival(pick) if not theirs.is_empty() => {
       bid = theirs[Int(pick) % theirs.size]
@@ -294,7 +331,10 @@ fn make_move(
   }
 
   reply = sitting.respond("bid {name_of(group.reversed())} {coins}")
-  is_legal = weight_of(group) <= limit and 1 <= coins <= purse
+  (tonnes, least) = (weight_of(group), least_for(group, fare))
+  expect (reply == "That group weighs {tonnes} tonnes, so its fare is {least} coins.\n")
+    == (fare is not none and tonnes <= limit and coins < least)
+  is_legal = tonnes <= limit and least <= coins <= purse
   expect reply.starts_with("You bid {coins} for {name_of(group)}:") == is_legal
   if is_legal {
     worth = worth_of(group, :you, camps)
@@ -311,9 +351,9 @@ fn shore_of(setting: Island, flight: Int, flown: Set<Char>) -> List<Family> {
   due.map(stay => stay.family).filter(family => not flown.has(family.letter))
 }
 
-test "a whole game prints what the rules say" (seed: Int, flights: [Moves; 6]) {
+fn check_game(seed: Int, fare: Fare?, flights: [Moves; 6]) {
   setting = Island(seed)
-  var sitting = Session(setting), opponents = copy rivals.lineup
+  var sitting = Session(setting, fare), opponents = copy rivals.lineup
   var purses = [150; 4], rewards = [0; 4], heads = [0; 4], flown = Set<Char>()
   var camps: Camps = [[], [], [], []]
   var screen = sitting.opening(), preview = ""
@@ -327,15 +367,16 @@ test "a whole game prints what the rules say" (seed: Int, flights: [Moves; 6]) {
     )
 
     check_kin(screen, shore, camps)
+    check_fare(screen, fare)
     if at > 0 { check_ahead(preview, screen, at + 1, limit, flown) }
 
     theirs = opponents.flat_map(rival => {
-      rival.bids(shore, limit, purses[Int(rival.keeper)], camps[Int(rival.keeper)], none)
+      rival.bids(shore, limit, purses[Int(rival.keeper)], camps[Int(rival.keeper)], fare)
     })
 
     var mine = List<Bid>()
     for move in moves {
-      make_move(edit sitting, edit mine, move, shore, theirs, limit, purses[0], camps)
+      make_move(edit sitting, edit mine, move, shore, theirs, limit, fare, purses[0], camps)
     }
 
     check_standings(sitting.respond("camps"), heads, rewards, purses, camps)
@@ -345,7 +386,7 @@ test "a whole game prints what the rules say" (seed: Int, flights: [Moves; 6]) {
       == name_of(shore_of(setting, at + 2, flown))
 
     screen = sitting.respond("fly")
-    verdicts = checked_rows(screen, mine + theirs, limit, purses, camps)
+    verdicts = checked_rows(screen, mine + theirs, limit, fare, purses, camps)
     check_upset(screen, verdicts)
     check_reunions(screen, verdicts, camps)
     for edit rival in opponents {
@@ -355,7 +396,7 @@ test "a whole game prints what the rules say" (seed: Int, flights: [Moves; 6]) {
           and verdict.bid.price == verdict.needed
       })
 
-      if paid_just_enough {
+      if paid_just_enough or theirs.all(bid => bid.keeper != rival.keeper) {
         expect not screen.contains("{rival.keeper.title} grows")
       } else {
         rival.learn(verdicts)
@@ -375,4 +416,12 @@ test "a whole game prints what the rules say" (seed: Int, flights: [Moves; 6]) {
 
   expect sitting.is_over()
   check_standings(screen, heads, rewards, purses, camps)
+}
+
+test "a whole game prints what the rules say" (seed: Int, flights: [Moves; 6]) {
+  check_game(seed, none, flights)
+}
+
+test "so does a game with a fare" (seed: Int, fare: Fare, flights: [Moves; 6]) {
+  check_game(seed, fare, flights)
 }
