@@ -41,18 +41,19 @@ def best_load(bids, limit, tonnes, heads):
     return max((list(filter(None, load)) for load in itertools.product(*choices)), key=rank)
 
 
-def wins_again(seed, earlier, mine, group, price):
+def wins_again(command, earlier, mine, group, price):
     """Replays the game to this flight, with just this one of the player's bids changed."""
     lines = earlier + [f"bid {name} {coins}" for name, coins in {**mine, group: price}.items()]
-    output = subprocess.run([os.environ["PROGRAM"], "--seed", str(seed)], text=True, check=True,
+    output = subprocess.run(command, text=True, check=True,
                             input="\n".join(lines + ["fly\n"]), stdout=subprocess.PIPE).stdout
     return ("WON", "You", group) in [row[:3] for row in rows_of(output.split("The roc lifts")[-1])]
 
 
-def play(seed, passes=0):
+def play(seed, passes=0, fare=None):
     """Passes that many flights first. Returns the most bids that it placed for one flight."""
     rng = random.Random(seed)
-    game = subprocess.Popen([os.environ["PROGRAM"], "--seed", str(seed)], text=True, bufsize=1,
+    command = [os.environ["PROGRAM"], "--seed", str(seed)] + (["--fare", str(fare)] if fare else [])
+    game = subprocess.Popen(command, text=True, bufsize=1,
                             stdin=subprocess.PIPE, stdout=subprocess.PIPE)
     purses = dict.fromkeys(KEEPERS, 150)
     flown = set()
@@ -70,8 +71,9 @@ def play(seed, passes=0):
         for size in range(1, len(tonnes) + 1):
             for group in map("".join, itertools.combinations(tonnes, size)):
                 weight = sum(tonnes[letter] for letter in group)
-                if flight >= passes and weight <= limit and purses["You"] > 0:
-                    mine[group] = min(rng.randint(1, 7 * weight), purses["You"])
+                least = fare * weight if fare else 1
+                if flight >= passes and weight <= limit and purses["You"] >= least:
+                    mine[group] = min(least + rng.randrange(7 * weight), purses["You"])
                     print("bid", group, mine[group], file=game.stdin)
                     assert game.stdout.readline().startswith(f"You bid {mine[group]} for {group}:")
 
@@ -97,12 +99,13 @@ def play(seed, passes=0):
                  for _, who, group, price, remark in rows if who == "You"]
         needs = [(group, needed) for group, needed in needs if needed <= purses["You"]]
         for group, needed in needs[:1] + needs[1:][-1:]:  # The first is the winner, if there's one.
-            assert wins_again(seed, earlier, mine, group, needed), screen
-            assert needed == 1 or not wins_again(seed, earlier, mine, group, needed - 1), screen
+            assert wins_again(command, earlier, mine, group, needed), screen
+            assert needed == 1 or not wins_again(command, earlier, mine, group, needed - 1), screen
             replayed += 1
         earlier += [f"bid {group} {price}" for group, price in mine.items()] + ["fly"]
 
-        for result, who, _, price, remark in rows:
+        for result, who, group, price, remark in rows:
+            assert not fare or int(price) >= fare * sum(map(tonnes.get, group)), screen
             assert int(price) <= sum(paid for _, _, paid in won), screen
             if result == "lost":
                 needed, had = re.match(r"needed (\d+)(?:, but had (\d+))?", remark).groups()
@@ -124,3 +127,10 @@ assert play(79405, passes=5) == 269
 
 # After five passes, no island below 100,000 has more groups than this one.
 assert play(98133, passes=5) == 504
+
+for island in range(12):
+    play(island, fare=island + 1)
+
+# A high fare keeps the rivals from clearing the shore, and 11 is the highest at which the player
+# can still bid on 13 tonnes. With it, no island below 100,000 has more groups than this one.
+assert play(43388, passes=5, fare=11) == 796
