@@ -12,6 +12,8 @@ pub type Session { state: Game, opponents: List<Rival>, has_quit: Bool = false }
   // The player's are the only bids until the auction, and each rival bids for a different keeper.
   claim every bid in @state.bids { bid.keeper == :you }
   claim @opponents.map(rival => rival.keeper) == [:zubaida, :hasan, :sinbad]
+  // A sitting has one fare from beginning to end.
+  claim every method { @state.fare == old @state.fare }
   // Between flights, only the player's bids change. A flight's load is chosen from those and from
   // what the rivals would bid as they stood, so they can't have learned anything first.
   claim every method {
