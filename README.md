@@ -5,6 +5,7 @@ A roc is airlifting elephants off a flooding island, and you're bidding against 
     stet build
     tmp/main             # a random island
     tmp/main --seed 3    # the same island every time
+    tmp/main --fare 3    # no bid below 3 coins a tonne
 
 ## Playing
 Bid on as many groups of families as you like, and then type `fly`. The roc takes the bids that pay the most together within its weight limit, at most one for each keeper. On island 3, `bid AB 30`, `bid F 15` and `fly` give:
@@ -27,25 +28,27 @@ Bid on as many groups of families as you like, and then type `fly`. The roc take
 - `worth AB` sizes up a group, `ideas` lists your best ones, `ahead` shows the next flight's lift and shore, `camps` shows the standings, and `help` has the other commands.
 - Everyone has 150 coins for the whole game, and a winner pays what they bid. Your score is what's left, plus your reward, which is what your camp is worth to you.
 - A losing bid shows the price that it needed. If its keeper couldn't have bid that much, it shows their purse too, as in "needed 50, but had 10".
+- `--fare N`, from 1 to 20, sets a reserve price. Nobody may bid less for a group than N coins for each of its tonnes, so the price that "was enough" is never less than that either. It isn't charged on top. A rival passes over any group that it would price below the fare.
 - Zubaida bids on large groups, Hasan on small ones, and Sinbad in between. They gather clans too, but don't look ahead. They bid more after losing, and less after overpaying.
 
 ## What's proved
 - A line whose first word is the name of a command other than `bid` is never read as a bid. Splitting the line into words is only tested.
-- A bid is taken if, and only if, its families are on the shore, the roc can lift them, and its price is from 1 to the keeper's purse. A refusal changes nothing.
+- A bid is taken if, and only if, its families are on the shore, the roc can lift them, and its price is at least 1, at least any fare, and at most the keeper's purse. A refusal changes nothing.
 - A new bid is for just the families and the price that were named, and goes last. It replaces its keeper's earlier bid on that group, and all the others stay as they were. Dropping a bid removes that one alone.
 - The accepted bids are whole bids that were placed, and the roc can lift them. No other such choice pays more.
 - Of loads that pay the same, the one with more elephants flies, and then the one with the earliest bid that the other lacks. That always leaves just one set of winners.
+- No group flies for less than the game's fare times its tonnes, whoever bid for it, and the fare never changes during a game. That it's the fare you gave with `--fare` is only tested.
 - A keeper wins at most one group on a flight.
 - No elephant flies twice, on one flight or across the game, and none flies without its whole family. An elephant is known by its name, and no seed makes an island that has a name twice.
 - A purse is 150 coins less its keeper's winning bids, and never goes below zero.
-- The price that a bid "needed", or that "was enough", is exact. Had just its price been different, the roc would have taken it at that price or more, and left it at any less, ties included. No loser is told that they bid enough. The price may be more than the keeper's purse, so they couldn't always have bid it.
+- The price that a bid "needed", or that "was enough", is exact. Had just its price been different, the roc would have taken it at that price or more, and at any less it would have been left behind or been below the fare, ties included. No loser is told that they bid enough, and nobody is told of a price below the fare. The price may be more than the keeper's purse, so they couldn't always have bid it.
 - The purse and the camp that go to the report with each bid are its keeper's, from before the flight. When "but had" is printed is only tested.
 - A keeper's reward is what all the families that they've won are worth as one group, by the clan rule. So the same families bring the same reward, however they were split among flights, and in whatever order they came.
 - Winning a group raises a keeper's reward by exactly what it was worth with the camp that they had when they bid, and a keeper who wins nothing keeps the same camp. That the worths shown while you bid go by your camp is only tested.
 - The flight that `ahead` works out comes true, whatever is bid and whoever wins: the next flight has that lift, those families less any that flew, and the same last chances. There's one to show before every flight but the last.
 - Obeying `ahead` or `camps` changes nothing, your bids included.
 - Each auction moves the game on by one flight and clears the bids, and nothing changes a past flight. A family is on the shore from its first flight to its last, unless it has flown, and swims off just when it's left behind by its last.
-- A rival makes at most three bids, in their own name. They're for families on the shore, don't overlap, and are within the roc's limit and the rival's purse.
+- A rival makes at most three bids, in their own name. They're for families on the shore, don't overlap, and are within the roc's limit and the rival's purse. Each meets any fare, at a price that's worked out without regard to the fare.
 - Every bid that a rival makes reaches the auction as it was made, and none is refused. The auction has your bids, and then Zubaida's, Hasan's and Sinbad's, and no others.
 - Given a flight's results, a rival grows thriftier only if they won and paid more than they needed, and never grows bolder if they won. So one who won without overpaying stays exactly as bold. That they're given those results is only tested.
 - Bids are sealed. A rival's bids are the same whatever anyone else has bid for that flight, and nothing that you type before `fly` changes a rival. You can only bid as yourself.
@@ -57,9 +60,10 @@ But for the first, the proofs are about the numbers that the game works out, bet
 - That no two families have the same letter is checked whenever an island is made.
 
 ## What's only tested
-- The rest of reading a command, passing it to the game, which reason a refusal gives, and all that's printed, including the "Together" line, the kin on the board, the reunions and the Camp column.
+- The rest of reading a command, passing it to the game, which reason a refusal gives, and all that's printed, including the "Together" line, the kin and the fare on the board, the reunions and the Camp column.
 - That a score is the purse plus the reward, and that a camp never makes a group worth less.
-- Which legal bids a rival chooses, that it bids at all, that it goes by its own camp, that it ignores what families are worth to you, and whether and how far it adjusts after losing or overpaying.
+- That a game without `--fare` prints what it did before there were fares.
+- Which legal bids a rival chooses, that it bids at all, that it goes on to its next choice after passing one over, that it goes by its own camp, that it ignores what families are worth to you, and whether and how far it adjusts after losing or overpaying.
 - The rest of an island: its lifts, its clans, and each family's first and last flight.
 
-src/whole_game.tests plays generated games, and checks each flight's worths, kin lines, rows, "Together" line, reunions, standings and `ahead` against a plain model, which borrows the real islands and rivals. test/play_everything.py plays the built program with a bid on every group. It checks the winners against every load of the bids that are shown, and plays flights again at the needed price and at a coin less.
+src/whole_game.tests plays generated games, with a fare and without, and checks each flight's worths, kin lines, rows, "Together" line, reunions, standings and `ahead` against a plain model, which borrows the real islands and rivals. test/play_everything.py plays the built program with a bid on every group. It checks the winners against every load of the bids that are shown, and plays flights again at the needed price and at a coin less.
