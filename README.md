@@ -32,6 +32,8 @@ Bid on as many groups of families as you like, and then type `fly`. The roc take
 - Zubaida bids on large groups, Hasan on small ones, and Sinbad in between. They gather clans too, but don't look ahead. They bid more after losing, and less after overpaying.
 
 ## What's proved
+The proofs cover what the game works out, and one rule about reading commands. What it then prints is only tested, and they don't show that it can't crash.
+
 - A line whose first word is the name of a command other than `bid` is never read as a bid. Splitting the line into words is only tested.
 - A bid is taken if, and only if, its families are on the shore, the roc can lift them, and its price is at least 1, at least any fare, and at most the keeper's purse. A refusal changes nothing.
 - A new bid is for just the families and the price that were named, and goes last. It replaces its keeper's earlier bid on that group, and all the others stay as they were. Dropping a bid removes that one alone.
@@ -41,19 +43,17 @@ Bid on as many groups of families as you like, and then type `fly`. The roc take
 - A keeper wins at most one group on a flight.
 - No elephant flies twice, on one flight or across the game, and none flies without its whole family. An elephant is known by its name, and no seed makes an island that has a name twice.
 - A purse is 150 coins less its keeper's winning bids, and never goes below zero.
-- The price that a bid "needed", or that "was enough", is exact. Had just its price been different, the roc would have taken it at that price or more, and at any less it would have been left behind or been below the fare, ties included. No loser is told that they bid enough, and nobody is told of a price below the fare. The price may be more than the keeper's purse, so they couldn't always have bid it.
-- The purse and the camp that go to the report with each bid are its keeper's, from before the flight. When "but had" is printed is only tested.
+- The price that a bid "needed", or that "was enough", is exact. With the other bids unchanged, it would have won at that price or more. At any less, it would have lost or been below the fare. That price is always above a losing bid and never below the fare, but it may be more than the keeper's purse.
+- A flight's report is given each bidder's purse and camp as they were before the flight. Whether a row says "but had" is only tested.
 - A keeper's reward is what all the families that they've won are worth as one group, by the clan rule. So the same families bring the same reward, however they were split among flights, and in whatever order they came.
 - Winning a group raises a keeper's reward by exactly what it was worth with the camp that they had when they bid, and a keeper who wins nothing keeps the same camp. That the worths shown while you bid go by your camp is only tested.
 - The flight that `ahead` works out comes true, whatever is bid and whoever wins: the next flight has that lift, those families less any that flew, and the same last chances. There's one to show before every flight but the last.
-- Obeying `ahead` or `camps` changes nothing, your bids included.
-- Each auction moves the game on by one flight and clears the bids, and nothing changes a past flight. A family is on the shore from its first flight to its last, unless it has flown, and swims off just when it's left behind by its last.
-- A rival makes at most three bids, in their own name. They're for families on the shore, don't overlap, and are within the roc's limit and the rival's purse. Each meets any fare, at a price that's worked out without regard to the fare.
+- `ahead` and `camps` change nothing, and leave your bids standing.
+- Each auction moves the game on by one flight and clears the bids, and nothing changes a past flight. A family is on the shore from its first flight to its last, unless it has flown, and it swims off if, and only if, its last flight leaves it behind.
+- A rival makes at most three bids, in their own name. They're for families on the shore, don't overlap, and are within the roc's limit and the rival's purse. Each meets any fare, and no price is raised to meet it. A fare can still change a rival's later prices, since one who overpaid adjusts by the price that "was enough".
 - Every bid that a rival makes reaches the auction as it was made, and none is refused. The auction has your bids, and then Zubaida's, Hasan's and Sinbad's, and no others.
-- Given a flight's results, a rival grows thriftier only if they won and paid more than they needed, and never grows bolder if they won. So one who won without overpaying stays exactly as bold. That they're given those results is only tested.
+- A rival grows thriftier only if they won and paid more than they needed, and never grows bolder if they won. So one who won without overpaying stays exactly as bold. That they adjust by the flight's real results is only tested.
 - Bids are sealed. A rival's bids are the same whatever anyone else has bid for that flight, and nothing that you type before `fly` changes a rival. You can only bid as yourself.
-
-But for the first, the proofs are about the numbers that the game works out, between reading a command and printing the reply. They cover the steps that finish, and don't show that the game can't crash.
 
 ## What's checked as it's built or run
 - The build stops if a name for an elephant is listed twice.
