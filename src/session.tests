@@ -533,3 +533,48 @@ test "a fare lasts the whole game, and shuts out a rival whose purse is too smal
 
     """)
 }
+
+test "a rival spends its last coins on the family that's worth most to it" {
+  (seed, row, standing) = each(
+    (
+      740,
+      "WON   Zubaida  U           4      4  2 was enough",
+      "15     250      0    250  AB EF K L U",
+    ),
+    (
+      1533,
+      "WON  Zubaida  R           5      9  4 was enough",
+      "13     283      0    283  BC E F PQR",
+    ),
+  )
+
+  var sitting = after(seed, ["fly", "fly", "fly", "fly", "fly"])
+  screen = sitting.respond("fly")
+  expect screen.lines()[6] == row
+  expect screen.contains("\nZubaida         {standing}\n") and screen.ends_with("\nZubaida wins.\n")
+}
+
+test "a rival's bids at one price are in order of worth for each tonne, whatever its purse" {
+  var sitting = Session(Island(16))
+  expect sitting.respond("fly").lines()[10..13] == [
+    "lost  Sinbad   A           5     16  needed 45",
+    "lost  Sinbad   CE          7     16  needed 62",
+    "lost  Sinbad   F           6      9  needed 44",
+  ]
+  _ = sitting.respond("fly")
+  expect sitting.respond("fly").lines()[8..11] == [
+    "lost  Zubaida  D           4      4  needed 24, but had 4",
+    "lost  Zubaida  I           4      4  needed 23, but had 4",
+    "lost  Zubaida  JK          8      4  needed 62, but had 4",
+  ]
+}
+
+test "so they are with a fare" {
+  var sitting = Session(Island(2), 2)
+  for _ in 0..2 { _ = sitting.respond("fly") }
+  expect sitting.respond("fly").lines()[8..11] == [
+    "lost  Zubaida  F           5     22  needed 26, but had 22",
+    "lost  Zubaida  KL          8     22  needed 55, but had 22",
+    "lost  Zubaida  AB          7     22  needed 55, but had 22",
+  ]
+}
