@@ -24,6 +24,25 @@ fn Rival.price(self, group: [Family], camp: [Family], purse: Int) -> Int {
   min(families.worth(group, camp, @keeper) * @boldness / 100, purse)
 }
 
+spec fn added_worth(bid: Bid, camp: [Family]) -> Int {
+  families.as_one_group(camp + bid.group, bid.keeper) - families.as_one_group(camp, bid.keeper)
+}
+
+// The other bid is for a lower price, or for the same price and no more worth for each tonne.
+spec fn is_no_better(other: Bid, bid: Bid, camp: [Family]) -> Bool {
+  other.price < bid.price
+    or (other.price == bid.price
+      and added_worth(other, camp) * auction.weight(bid)
+        <= added_worth(bid, camp) * auction.weight(other))
+}
+
+// None of the group's families is in one of these bids.
+spec fn is_free(group: [Family], bids: [Bid]) -> Bool {
+  every bid in bids {
+    every family in bid.group { not group.has(family) }
+  }
+}
+
 // Bids on the groups that the rival would pay most for, and when the purse runs low, the lightest
 // of those. They don't overlap, so that one may fit beside whatever else wins. A group
 // whose price would be below its fare is passed over.
@@ -55,6 +74,16 @@ pub fn Rival.bids(
   }
 
   claim game.are_apart(result)
+
+  // No group that it could have bid on instead has a higher price, or is a better buy at that one.
+  claim every at, bid in result {
+    every group in families.liftable_groups(shore, limit * @appetite / 100) {
+      price = @price(group, camp, purse)
+      if auction.is_allowed(price, group, fare) and is_free(group, result[..at]) {
+        is_no_better(Bid { keeper: @keeper, group, price }, bid, camp)
+      }
+    }
+  }
 
   groups = families.liftable_groups(shore, limit * @appetite / 100)
   var bids = List<Bid>()

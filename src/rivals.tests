@@ -116,29 +116,75 @@ test "a rival with coins does bid, at 30% to 90% of the worth, or else the whole
   expect bids.size == 3 or purse == 0 or not is_left
 }
 
-test "with a fare, each bid is the rival's best choice of those that meet it and don't overlap" (
+// The bids that NOTES.md asks for, when the roc can lift 12 tonnes.
+fn best_choices(
+  rival: Rival,
+  shore: [Family],
+  purse: Int,
+  camp: [Family],
+  fare: Fare?,
+) -> List<Bid> {
+  // Counting in binary gives every group, in the order that settles the last ties.
+  var choices = List<Bid>()
+  for bits in 1..(1 << shore.size) {
+    var group = List<Family>()
+    for at, member in shore {
+      if ((bits >> at) & 1) == 1 { group.push(member) }
+    }
+
+    tonnes = families.tonnes(group)
+    price = min(families.worth(group, camp, rival.keeper) * rival.boldness / 100, purse)
+    least = if fare is some(rate) { rate * tonnes } else { 1 }
+    if 100 * tonnes <= 12 * rival.appetite and price >= least {
+      choices.push(Bid { keeper: rival.keeper, group, price })
+    }
+  }
+
+  var chosen = List<Bid>()
+  while chosen.size < 3 {
+    best = copy (choices.min_by(bid => {
+      // Every weight up to 12 divides 27,720, so nothing is rounded.
+      per_tonne = families.worth(bid.group, camp, rival.keeper) * 27_720 / bid.tonnes()
+      (-bid.price, -per_tonne, bid.tonnes())
+    }) else break)
+
+    choices.retain(bid => not bid.group.any(member => best.group.has(member)))
+    chosen.push(best)
+  }
+
+  chosen
+}
+
+test "each bid is the rival's best choice of those that meet any fare and don't overlap" (
   seed: Int,
   boldness: Boldness,
   purse: u8,
   in_camp: [Bool; 6],
-  fare: Fare,
+  rate: Fare,
 ) {
   (shore, camp) = shore_and_camp(Game(Island(seed)), in_camp)
   rival = Rival { ..lineup[each(0..3)], boldness }
-  var choices = families.liftable_groups(shore, 12 * rival.appetite / 100).filter_map(group => {
-    price = min(families.worth(group, camp, rival.keeper) * boldness / 100, Int(purse))
-    if price < fare * families.tonnes(group) { return none }
-    Bid { keeper: rival.keeper, group, price }
-  })
+  fare: Fare? = if each(true, false) { rate } else { none }
+  expect rival.bids(shore, 12, purse, camp, fare) == best_choices(rival, shore, purse, camp, fare)
+}
 
-  var expected = List<Bid>()
-  while expected.size < 3 {
-    best = copy (choices.min_by(bid => (-bid.price, bid.tonnes())) else break)
-    choices.retain(bid => not bid.group.any(member => best.group.has(member)))
-    expected.push(best)
+type Few = Int where 1 <= it <= 4
+
+test "so it is among families that are much alike, where ties are common" (
+  boldness: Boldness,
+  purse: Few,
+  kinds: [(Few, Few, Bool); 6],
+  in_camp: [Bool; 6],
+) {
+  var shore = List<Family>(), camp = List<Family>()
+  for at, (tonnes, half_worth, has_kin) in kinds {
+    member =
+      family("ABCDEF".char_list()[at], tonnes, 2 * half_worth, if has_kin { "Teak" } else { none })
+    if in_camp[at] { camp.push(member) } else { shore.push(member) }
   }
 
-  expect rival.bids(shore, 12, purse, camp, fare) == expected
+  rival = Rival { ..lineup[each(0..3)], boldness }
+  expect rival.bids(shore, 12, purse, camp, none) == best_choices(rival, shore, purse, camp, none)
 }
 
 test "a rival doesn't look at what a family is worth to the player" (
