@@ -19,6 +19,7 @@
 13. What `ahead` shows comes true: the next flight has that lift, and its shore has just those families, less any that flew.
 14. No group ever flies for less than its fare, whoever bid for it.
 15. Without `--fare`, no group has a fare, and nothing in a game goes by one or speaks of one.
+16. Of the groups that a rival could bid on next at one price, it chooses one that's worth most to it for each tonne.
 
 ## Other rules
 - Families and clans are different ties. A family is never split, but a clan may be.
@@ -46,6 +47,7 @@
 - The roc lifts 9 to 13 tonnes. Six families arrive for the first flight and for the last, and three for each of the others.
 - Each keeper has a private worth for each family. Loners tend to be worth more, and so does every family to Hasan.
 - A rival makes up to three bids that don't overlap, at 30% to 90% of their worth rounded down, or its whole purse if that's less. It goes by its own camp, and doesn't look ahead.
+- A rival chooses first the groups that it would pay most for. Of those with the same price, for whatever reason, it takes the one that's worth most to it for each tonne, with no rounding, and then the lighter. Any that still tie go in the order A, B, AB, C, AC, BC, ABC and so on. Its bids reach the auction in the order that it chose them.
 - A rival never raises a price to meet the fare. It passes over a group whose price would be below its fare, even if that's only for want of coins. Such a group isn't one of its three bids, and doesn't keep it from bidding on some of the same families.
 - After a flight, the percentage of a rival who overpaid moves halfway down to the least whole one that would have been enough, and a loser's halfway up to what their nearest miss needed. So a rival who overpaid by under 1% of the worth, or lost only for want of coins, may stay as they were. One who made no bid always does. No mood is printed for a rival who hasn't changed.
 - `quit` or the end of the input stops the game, and shows the scores so far without a winner. Bids that haven't flown are dropped.

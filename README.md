@@ -30,6 +30,7 @@ Bid on as many groups of families as you like, and then type `fly`. The roc take
 - A losing bid shows the price that it needed. If its keeper couldn't have bid that much, it shows their purse too, as in "needed 50, but had 10".
 - `--fare N`, from 1 to 20, sets a reserve price. Nobody may bid less for a group than N coins for each of its tonnes, so the price that "was enough" is never less than that either. It isn't charged on top. A rival passes over any group that it would price below the fare.
 - Zubaida bids on large groups, Hasan on small ones, and Sinbad in between. They gather clans too, but don't look ahead. They bid more after losing, and less after overpaying.
+- A rival chooses first the groups that it would pay most for, and at one price, those that are worth most to it for each tonne. The roc doesn't go by worth, though. Of loads that pay the same, it takes the one with more elephants, so it may still take the worse of a rival's equal bids.
 
 ## What's proved
 The proofs cover what the game works out, and one rule about reading commands. What it then prints is only tested, and they don't show that it can't crash.
@@ -51,6 +52,7 @@ The proofs cover what the game works out, and one rule about reading commands. W
 - `ahead` and `camps` change nothing, and leave your bids standing.
 - Each auction moves the game on by one flight and clears the bids, and nothing changes a past flight. A family is on the shore from its first flight to its last, unless it has flown, and it swims off if, and only if, its last flight leaves it behind.
 - A rival makes at most three bids, in their own name. They're for families on the shore, don't overlap, and are within the roc's limit and the rival's purse. Each meets any fare, and no price is raised to meet it. A fare can still change a rival's later prices, since one who overpaid adjusts by the price that "was enough".
+- Of the groups that a rival could bid on next, it chooses one with the highest price, and of those, one that's worth most to it for each tonne. That the camp it goes by is its own, and that it looks at every group that's light enough for it, are only tested.
 - Every bid that a rival makes reaches the auction as it was made, and none is refused. The auction has your bids, and then Zubaida's, Hasan's and Sinbad's, and no others.
 - A rival grows thriftier only if they won and paid more than they needed, and never grows bolder if they won. So one who won without overpaying stays exactly as bold. That they adjust by the flight's real results is only tested.
 - Bids are sealed. A rival's bids are the same whatever anyone else has bid for that flight, and nothing that you type before `fly` changes a rival. You can only bid as yourself.
@@ -63,7 +65,7 @@ The proofs cover what the game works out, and one rule about reading commands. W
 - The rest of reading a command, passing it to the game, which reason a refusal gives, and all that's printed, including the "Together" line, the kin and the fare on the board, the reunions and the Camp column.
 - That a score is the purse plus the reward, and that a camp never makes a group worth less.
 - That a game without `--fare` prints what it did before there were fares.
-- Which legal bids a rival chooses, that it bids at all, that it goes on to its next choice after passing one over, that it goes by its own camp, that it ignores what families are worth to you, and whether and how far it adjusts after losing or overpaying.
+- How a rival prices a group, which it chooses of groups that are equal in price and in worth for each tonne, that it goes on bidding until it has three bids or no choices left, that it ignores what families are worth to you, and whether and how far it adjusts after losing or overpaying.
 - The rest of an island: its lifts, its clans, and each family's first and last flight.
 
 src/whole_game.tests plays generated games, with a fare and without, and checks each flight's worths, kin lines, rows, "Together" line, reunions, standings and `ahead` against a plain model, which borrows the real islands and rivals. test/play_everything.py plays the built program with a bid on every group. It checks the winners against every load of the bids that are shown, and plays flights again at the needed price and at a coin less.

@@ -43,8 +43,70 @@ spec fn is_free(group: [Family], bids: [Bid]) -> Bool {
   }
 }
 
-// Bids on the groups that the rival would pay most for, and when the purse runs low, the lightest
-// of those. They don't overlap, so that one may fit beside whatever else wins. A group
+// A bid that a rival could make, with its group's weight and worth to them.
+data Choice { bid: Bid, tonnes: Int, worth: Int }
+
+// The higher price comes first, then the higher worth for each tonne, and then the lighter group.
+fn comes_before(a: Choice, b: Choice) -> Bool {
+  if a.bid.price != b.bid.price { return a.bid.price > b.bid.price }
+
+  // Multiplying each worth by the other's tonnes compares them without rounding.
+  (a_scaled, b_scaled) = (i128(a.worth) * b.tonnes, i128(b.worth) * a.tonnes)
+  if a_scaled != b_scaled { a_scaled > b_scaled } else { a.tonnes < b.tonnes }
+}
+
+// Returns none if the rival's price for the group is below its fare.
+fn Rival.choice(self, group: [Family], camp: [Family], purse: Int, fare: Fare?) -> Choice? {
+  price = @price(group, camp, purse)
+  if price < auction.least_bid(group, fare) { return none }
+  bid = Bid { keeper: @keeper, group, price }
+  Choice { bid, tonnes: bid.tonnes(), worth: families.worth(group, camp, @keeper) }
+}
+
+// The bids that the rival could make on these groups, from its first choice to its last.
+fn Rival.ranked(
+  self,
+  groups: [List<Family>],
+  camp: [Family],
+  purse: Int,
+  fare: Fare?,
+) -> List<Bid> {
+  claim every bid in result {
+    bid.keeper == @keeper
+      and groups.has(bid.group)
+      and bid.price == @price(bid.group, camp, purse)
+      and auction.is_allowed(bid.price, bid.group, fare)
+  }
+
+  claim every group in groups {
+    price = @price(group, camp, purse)
+    if auction.is_allowed(price, group, fare) { result.has(Bid { keeper: @keeper, group, price }) }
+  }
+
+  claim every j in 0..result.size {
+    every i in 0..j { is_no_better(result[j], result[i], camp) }
+  }
+
+  var choices = groups.filter_map(group => @choice(group, camp, purse, fare))
+
+  // The order is a valid one, since a group that has a price is worth something.
+  prove every choice in choices {
+    choice.worth >= 1
+      and choice.worth == added_worth(choice.bid, camp)
+      and choice.tonnes == auction.weight(choice.bid)
+  }
+
+  prove is_strict_weak_order(choices, comes_before)
+  choices.sort_with(comes_before)
+  prove every choice in choices {
+    choice.worth == added_worth(choice.bid, camp) and choice.tonnes == auction.weight(choice.bid)
+  }
+
+  choices.map(choice => choice.bid)
+}
+
+// Bids on the groups that the rival would pay most for, and of those, the ones that are worth most
+// to it for each tonne. They don't overlap, so that one may fit beside whatever else wins. A group
 // whose price would be below its fare is passed over.
 // A rival is never given the game itself, which has the other keepers' sealed bids.
 pub fn Rival.bids(
@@ -86,15 +148,24 @@ pub fn Rival.bids(
   }
 
   groups = families.liftable_groups(shore, limit * @appetite / 100)
+  ranked = @ranked(groups, camp, purse, fare)
   var bids = List<Bid>()
-  for group in groups.sorted_by(group => (-@price(group, camp, purse), families.tonnes(group))) {
+  for at, choice in ranked {
     // The two tests below keep the bids few and apart.
     invariant bids.size <= 3 and game.are_apart(bids)
 
+    // Each choice so far overlaps a bid, so any that's still free is further down the ranking.
+    invariant every i in 0..at { not is_free(ranked[i].group, bids) }
+    invariant every k, bid in bids {
+      every other in ranked {
+        if is_free(other.group, bids[..k]) { is_no_better(other, bid, camp) }
+      }
+    }
+
     if bids.size == alternatives { break }
-    if bids.any(bid => bid.group.any(family => group.has(family))) { continue }
-    price = @price(group, camp, purse)
-    if price >= auction.least_bid(group, fare) { bids.push(Bid { keeper: @keeper, group, price }) }
+    if bids.any(bid => bid.group.any(family => choice.group.has(family))) { continue }
+    prove choice.group.has(choice.group[0])
+    bids.push(choice)
   }
 
   bids
