@@ -578,3 +578,45 @@ test "so they are with a fare" {
     "lost  Zubaida  AB          7     22  needed 55, but had 22",
   ]
 }
+
+test "an elephant's name is refused, though its letters are a group that can be bid on" {
+  var sitting = after(11, ["fly", "fly", "fly", "O 12"])
+  oni = "Oni is in family O. Name families by their letters.\n"
+  for line in ["bid Oni 20", "oni 20"] { expect sitting.respond(line) == oni }
+  expect sitting.respond("worth SESAME")
+    == "Sesame is in family O. Name families by their letters.\n"
+  expect sitting.respond("NOI 20")
+    == "You bid 20 for INO: 10 tonnes, worth 50 to you, so you'd gain 30.\n"
+  expect sitting.respond("drop Oni") == oni
+  expect sitting.state.bids.map(bid => "{families.letters(bid.group)} {bid.price}")
+    == ["O 12", "INO 20"]
+}
+
+test "the first name is reported before any other fault, and other words are read as letters" {
+  var sitting = Session(Island(44))
+  for (line, reply) in [
+    ("bid Amara 20", "Amara is in family A. Name families by their letters."),
+    ("DAB 20", "Dab is in family D. Name families by their letters."),
+    ("ABD 20", "You bid 20 for ABD: 12 tonnes, worth 58 to you, so you'd gain 38."),
+    ("drop dab", "Dab is in family D. Name families by their letters."),
+    ("bid Z Plum Esi 500", "Plum is in family C. Name families by their letters."),
+    ("Esi 0", "Esi is in family E. Name families by their letters."),
+    ("worth Gita", "Family G isn't on the shore."),
+    ("worth Plums", "Family P isn't on the shore."),
+    ("worth D ab", "ABD: 12 tonnes, worth 58 to you."),
+    ("bid Amara", "A bid is some families' letters and a whole number of coins, as in: bid AB 30"),
+    ("Amara", "I don't know that one. Type help for the commands."),
+    ("add 40", "You bid 40 for AD: 10 tonnes, worth 38 to you, so you'd LOSE 2."),
+  ] {
+    expect sitting.respond(line) == "{reply}\n"
+  }
+
+  expect sitting.state.bids.map(bid => families.letters(bid.group)) == ["ABD", "AD"]
+}
+
+test "a name is reported before the fare, and is only letters once its elephant has flown" {
+  var sitting = Session(Island(44), 3)
+  expect sitting.respond("Esi 1") == "Esi is in family E. Name families by their letters.\n"
+  for line in ["E 10", "fly"] { _ = sitting.respond(line) }
+  expect sitting.respond("worth Esi") == "Family E isn't on the shore.\n"
+}
