@@ -41,3 +41,17 @@ test "a clan's families arrive together" (seed: Int) {
     expect kin.all(other => other.first_flight == stay.first_flight)
   }
 }
+
+// A name is refused as a group, so one like this would keep a legal bid from being typed in order.
+// Dot comes closest, but D has always left before O and T arrive.
+test "no name is the letters of families that wait together, in alphabetical order" (seed: Int) {
+  stays = Island(seed).stays
+  for flight in 1..=flight_count {
+    due = stays.filter(stay => stay.first_flight <= flight <= stay.last_flight)
+    letters = due.map(stay => stay.family.letter).sorted()
+    for name in elders + calves {
+      spelling = name.upper_ascii().char_list()
+      expect letters.filter(letter => spelling.has(letter)) != spelling
+    }
+  }
+}

@@ -174,6 +174,16 @@ fn alphabet_island() -> Island {
   Island.of(stays, [26])
 }
 
+// Each bit says whether a letter of the word is a capital.
+fn with_capitals(word: Str, capitals: u8) -> Text {
+  List
+    .filled_by(word.size, at => {
+      letter = word[at..at + 1]
+      if ((capitals >> at) & 1) == 1 { letter.upper_ascii() } else { letter.lower_ascii() }
+    })
+    .join("")
+}
+
 type Coins = Int where 1 <= it <= 150
 type Tail = price(Coins) | group_and_price(Coins) | anything(Text)
 
@@ -191,13 +201,7 @@ test "only bid places a bid, and a command that takes nothing is refused with mo
   }
 
   for name in names_in_help().filter(name => name != "bid") {
-    typed = List
-      .filled_by(name.size, at => {
-        letter = name[at..at + 1]
-        if ((capitals >> at) & 1) == 1 { letter.upper_ascii() } else { "{letter}" }
-      })
-      .join("")
-
+    typed = with_capitals(name, capitals)
     var sitting = copy start
     reply = sitting.respond((if gap < 128 { "" } else { space }) + "{typed}{space}{rest}")
     expect sitting.state.bids.is_empty()
@@ -619,4 +623,71 @@ test "a name is reported before the fare, and is only letters once its elephant 
   expect sitting.respond("Esi 1") == "Esi is in family E. Name families by their letters.\n"
   for line in ["E 10", "fly"] { _ = sitting.respond(line) }
   expect sitting.respond("worth Esi") == "Family E isn't on the shore.\n"
+}
+
+type Passes = Int where 0 <= it <= 5
+
+fn after_passing(seed: Int, flights: Passes) -> Session {
+  var sitting = Session(Island(seed))
+  for _ in 0..flights { _ = sitting.respond("fly") }
+  sitting
+}
+
+// Every line that names this group, with a price if it needs one.
+fn lines_naming(words: [Text], price: Int) -> List<Text> {
+  group = words.join(" ")
+  lines: List<Text> = ["bid {group} {price}", "worth {group}", "drop {group}"]
+  if words.size == 1 { lines + ["{group} {price}"] } else { lines }
+}
+
+// A word is the name of one of the island's elephants, a family's letter, or a name and a letter.
+type Word = name(u8) | letter(u8) | name_and_letter(u8, u8)
+type Words = List<Word> where 1 <= it.size <= 4
+
+test "a word is read as letters unless it's the name of an elephant on the board" (
+  seed: Int,
+  flights: Passes,
+  picks: Words,
+  capitals: u8,
+  price: i16,
+) {
+  var start = after_passing(seed, flights)
+  rows = start.respond("look")
+    .lines()
+    .filter(line => line.size > 3 and line[1..3] == "  " and line[0] != ' ')
+    .map(row => row.replace(",", ""))
+  names = Island(seed).stays.flat_map(stay => stay.family.elephants).map(elephant => elephant.name)
+  words: List<Text> = picks.map(pick => match pick {
+    :name(at) => names[Int(at) % names.size]
+    :letter(at) => "{rows[Int(at) % rows.size][..1]}"
+    :name_and_letter(at, row) => names[Int(at) % names.size] + rows[Int(row) % rows.size][..1]
+  })
+
+  refusals = words.filter_map(word => {
+    row = try rows.first_where(row => row[3..].words().has(word))
+    "{word} is in family {row[..1]}. Name families by their letters.\n"
+  })
+
+  spelled_out = lines_naming(words.join("").char_list().map(letter => "{letter}"), price)
+  for at, line in lines_naming(words.map(word => with_capitals(word, capitals)), price) {
+    var sitting = copy start, expected = copy start
+    reply = sitting.respond(line)
+    expect reply == (refusals.first() else expected.respond(spelled_out[at % 3]))
+    expect sitting == expected
+  }
+}
+
+test "every group that the roc can lift can be bid on, with its letters in alphabetical order" (
+  seed: Int,
+  flights: Passes,
+) {
+  var sitting = after_passing(seed, flights)
+  for group in families.liftable_groups(sitting.state.shore(), sitting.state.limit()) {
+    letters = families.letters(group.sorted_by(member => member.letter))
+    for line in ["bid {letters} 1", "{letters} 1"] {
+      expect sitting.respond(line).starts_with("You bid 1 for {letters}:")
+    }
+
+    expect sitting.respond("drop {letters}") == "You take back your bid for {letters}.\n"
+  }
 }
