@@ -20,6 +20,8 @@
 14. No group ever flies for less than its fare, whoever bid for it.
 15. Without `--fare`, no group has a fare, and nothing in a game goes by one or speaks of one.
 16. Of the groups that a rival could bid on next at one price, it chooses one that's worth most to it for each tonne.
+17. The name of an elephant on the shore is never read as letters.
+18. Every legal bid can be made, with its letters in alphabetical order.
 
 ## Other rules
 - Families and clans are different ties. A family is never split, but a clan may be.
@@ -37,8 +39,9 @@
 - A bid below the fare, even of 0 or less, is refused with the group's weight and fare, and any earlier bid on that group stands. Wrong letters and too much weight are reported before the fare, and too small a purse after it.
 - A price is a whole number of coins, from the group's fare, or 1 if there's none, to the keeper's purse. Each alternative may be for the whole purse, since only one can win.
 - A second bid on a group replaces the first, and counts as the later bid. Bids don't carry over to the next flight.
-- A bid on a group that's too heavy for this flight is refused. Letters may be in any order or case, and a repeated one counts once.
-- A command's name is the whole of a line's first word, in either case. `look`, `ahead`, `camps`, `fly`, `ideas` or `quit` with anything after it is refused as unknown, and changes nothing. Any word that isn't a command, and then a number, is a bid, as `OLK 4` and `looks 4` are. So is `bid look 4`.
+- A bid on a group that's too heavy for this flight is refused. Letters may be in any case, and in any order that doesn't spell a name on the shore. A repeated one counts once.
+- In a bid, a short bid, `worth` or `drop`, a whole word of the group that's the name of an elder or a calf on the shore now, in any case, is refused, as in "Oni is in family O. Name families by their letters." The first such word is reported, as the board spells it, before any other fault of the group or the price. A line that isn't in the form of a bid, such as `bid Amara` or `Amara`, is refused for its form instead.
+- A command's name is the whole of a line's first word, in either case. `look`, `ahead`, `camps`, `fly`, `ideas` or `quit` with anything after it is refused as unknown, and changes nothing. Any word that isn't a command or a name on the shore, and then a number, is a bid, as `OLK 4` and `looks 4` are. So is `bid look 4`.
 - A keeper's own alternatives compete too, so "needed" includes outbidding them. If it's more than the keeper's purse before the flight was paid for, their row adds that purse, as in "needed 50, but had 10".
 - A flight's report shows all of the player's bids, and all those of each rival who lost. Of a rival who won, it shows just the winning bid.
 - Of the keepers who won nothing on a flight, take the highest bid, or the earliest if several are equal. If it's above every winning price, the report says that the winners beat that keeper together. If they only paid as much, it says that they won the tiebreak. A winner's other bids play no part, even the player's.

@@ -26,6 +26,7 @@ Bid on as many groups of families as you like, and then type `fly`. The roc take
 
 - The families that you win go to your camp. There, each is worth 50% more for each other family of its clan, whichever flight it came on. So a group is worth what it would add: on island 3, AC is worth 69 and ABC 136, and once you have AC, B is worth 67. The shore shows that as `22+45`, and says who has kin of each clan.
 - `worth AB` sizes up a group, `ideas` lists your best ones, `ahead` shows the next flight's lift and shore, `camps` shows the standings, and `help` has the other commands.
+- Name families by their letters. The name of an elephant who's on the shore is refused, even if you meant it as letters: while Dab is there, `DAB 20` is refused and `ABD 20` is taken. Alphabetical order always works. Any other word is read as letters, even the name of an elephant who isn't on the shore, so `add 40` is a bid for AD.
 - Everyone has 150 coins for the whole game, and a winner pays what they bid. Your score is what's left, plus your reward, which is what your camp is worth to you.
 - A losing bid shows the price that it needed. If its keeper couldn't have bid that much, it shows their purse too, as in "needed 50, but had 10".
 - `--fare N`, from 1 to 20, sets a reserve price. Nobody may bid less for a group than N coins for each of its tonnes, so the price that "was enough" is never less than that either. It isn't charged on top. A rival passes over any group that it would price below the fare.
@@ -33,10 +34,11 @@ Bid on as many groups of families as you like, and then type `fly`. The roc take
 - A rival chooses first the groups that it would pay most for, and at one price, those that are worth most to it for each tonne. The roc doesn't go by worth, though. Of loads that pay the same, it takes the one with more elephants, so it may still take the worse of a rival's equal bids.
 
 ## What's proved
-The proofs cover what the game works out, and one rule about reading commands. What it then prints is only tested, and they don't show that it can't crash.
+The proofs cover what the game works out, and two rules about reading commands. What it then prints is only tested, and they don't show that it can't crash.
 
 - A line whose first word is the name of a command other than `bid` is never read as a bid. Splitting the line into words is only tested.
-- A bid is taken if, and only if, its families are on the shore, the roc can lift them, and its price is at least 1, at least any fare, and at most the keeper's purse. A refusal changes nothing.
+- If a word of the group in a bid, `worth` or `drop` is the name of an elephant on the shore, in any case, the command is refused and changes nothing. The check for names refuses no other group. Picking the group's words out of the line is only tested.
+- Once its letters have been read, a bid is taken if, and only if, its families are on the shore, the roc can lift them, and its price is at least 1, at least any fare, and at most the keeper's purse. A refusal changes nothing.
 - A new bid is for just the families and the price that were named, and goes last. It replaces its keeper's earlier bid on that group, and all the others stay as they were. Dropping a bid removes that one alone.
 - The accepted bids are whole bids that were placed, and the roc can lift them. No other such choice pays more.
 - Of loads that pay the same, the one with more elephants flies, and then the one with the earliest bid that the other lacks. That always leaves just one set of winners.
@@ -63,8 +65,9 @@ The proofs cover what the game works out, and one rule about reading commands. W
 
 ## What's only tested
 - The rest of reading a command, passing it to the game, which reason a refusal gives, and all that's printed, including the "Together" line, the kin and the fare on the board, the reunions and the Camp column.
+- That every legal bid can be typed with its letters in alphabetical order, since no name spells such a group.
 - That a score is the purse plus the reward, and that a camp never makes a group worth less.
-- That a game without `--fare` prints what it did before there were fares.
+- That a game without `--fare` never speaks of a fare.
 - How a rival prices a group, which it chooses of groups that are equal in price and in worth for each tonne, that it goes on bidding until it has three bids or no choices left, that it ignores what families are worth to you, and whether and how far it adjusts after losing or overpaying.
 - The rest of an island: its lifts, its clans, and each family's first and last flight.
 

@@ -1,10 +1,10 @@
-// Reads a line that the player typed. Families are named by their letters, in capitals.
+// Reads a line that the player typed. A group is kept as its words, in lowercase.
 import unicode
 
 pub type Command =
-  | bid(letters: Text, coins: Int)
-  | drop(letters: Text)
-  | worth(letters: Text)
+  | bid(words: List<Text>, coins: Int)
+  | drop(words: List<Text>)
+  | worth(words: List<Text>)
   | ideas
   | look
   | ahead
@@ -17,8 +17,6 @@ pub table Mistake | message: Str {
   unknown         | "I don't know that one. Type help for the commands."
   bad_bid         | "A bid is some families' letters and a whole number of coins, as in: bid AB 30"
 }
-
-fn letters_of(words: [Text]) -> Text { words.join("").upper_ascii() }
 
 // Returns none for a blank line.
 pub fn parse(line: Str) -> Command? {
@@ -35,10 +33,10 @@ pub fn parse(line: Str) -> Command? {
     "bid" => {
       coins = rest.last()?.to_int() else fail Mistake.bad_bid
       if rest.size < 2 { fail Mistake.bad_bid }
-      :bid(letters_of(rest[..rest.size - 1]), coins)
+      :bid(rest[..rest.size - 1], coins)
     }
-    "drop" => :drop(letters_of(rest))
-    "worth" => :worth(letters_of(rest))
+    "drop" => :drop(rest)
+    "worth" => :worth(rest)
     "ideas" | "look" | "ahead" | "camps" | "fly" | "quit" if not rest.is_empty() =>
       fail Mistake.unknown
     "ideas" => :ideas
@@ -51,7 +49,7 @@ pub fn parse(line: Str) -> Command? {
     else => {
       // "AB 30" is short for "bid AB 30".
       [price] = rest else fail Mistake.unknown
-      :bid(verb.upper_ascii(), price.to_int() else fail Mistake.unknown)
+      :bid([verb], price.to_int() else fail Mistake.unknown)
     }
   }
 }

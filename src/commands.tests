@@ -1,5 +1,6 @@
 test "a bid can be typed in several ways" {
-  expect parse(each("bid AB 30", " BID  a b\t30 ", "ab 30")) == :bid("AB", 30)
+  expect parse(each("bid AB 30", "ab 30")) == :bid(["ab"], 30)
+  expect parse(" BID  a b\t30 ") == :bid(["a", "b"], 30)
 }
 
 test "a bid needs letters and a whole number" {
@@ -12,8 +13,8 @@ test "a line that only begins like a command doesn't end the bidding" {
   expect parse(each("fly AB", "quit that", "dance", "bd AB 30")) fails :unknown
 }
 
-expect parse("drop a C") == :drop("AC")
-expect parse("worth ac") == :worth("AC")
+expect parse("drop a C") == :drop(["a", "c"])
+expect parse("worth ac") == :worth(["ac"])
 expect parse("ideas") == :ideas
 expect parse("Look") == :look
 expect parse("ahead") == :ahead

@@ -89,6 +89,7 @@ pub proof fn no_elephant_flies_twice(state: Game, name: Text) {
 }
 
 pub type Refusal =
+  | elephant_name(name: Text, letter: Char)
   | no_families
   | not_on_shore(Char)
   | too_heavy(tonnes: Int, limit: Int)
@@ -237,6 +238,34 @@ pub proof fn ahead_comes_true(before: Game, seen: Game, after: Game) {
   claim every family: Family { after.is_last_chance(family) == seen.is_last_chance(family) }
 
   flown_are_gone(after.island.stays, seen, after, winners)
+}
+
+// One of the words is the name of a waiting elephant, in any case.
+pub spec fn Game.has_a_name(self, words: [Text]) -> Bool {
+  any word in words {
+    any family in @waiting() {
+      any elephant in family.elephants { elephant.name.equals_no_case_ascii(word) }
+    }
+  }
+}
+
+// The letters, in capitals, that the player means by a group's words. The name of an elephant on
+// the shore is refused, since its letters would be other families'.
+pub fn Game.read_letters(self, words: [Text]) -> Text {
+  claim fails == @has_a_name(words)
+
+  shore = @shore()
+  for word in words {
+    for family in shore {
+      for elephant in family.elephants {
+        if elephant.name.equals_no_case_ascii(word) {
+          fail Refusal.elephant_name(elephant.name, family.letter)
+        }
+      }
+    }
+  }
+
+  words.join("").upper_ascii()
 }
 
 // The families on the shore that have these letters, whatever order the letters are in.

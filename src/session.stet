@@ -141,16 +141,25 @@ fn Session.obey(edit self, command: Command) -> Text {
     or (@opponents == old @opponents and @state.is_same_but_for_bids(old @state))
   claim if command is :ahead | :camps { identical(self, old self) }
 
+  // The name of an elephant on the shore is never read as letters.
+  claim if command is :bid(words, _) | :drop(words) | :worth(words)
+      and (old @state).has_a_name(words) {
+    fails and identical(self, old self)
+  }
+
   match command {
-    :bid(letters, coins) => {
-      bid = @state.place(:you, letters, coins)
+    :bid(words, coins) => {
+      bid = @state.place(:you, @state.read_letters(words), coins)
       views.own_bid(bid, @state.camp(:you))
     }
-    :drop(letters) => {
-      bid = @state.withdraw(:you, letters)
+    :drop(words) => {
+      bid = @state.withdraw(:you, @state.read_letters(words))
       "You take back your bid for {families.letters(bid.group)}.\n"
     }
-    :worth(letters) => views.appraisal(@state.group(letters), @state.camp(:you), @state.limit())
+    :worth(words) => {
+      group = @state.group(@state.read_letters(words))
+      views.appraisal(group, @state.camp(:you), @state.limit())
+    }
     :ideas => views.ideas(@state)
     :look => views.board(@state)
     :ahead => views.ahead(@state)

@@ -148,6 +148,8 @@ pub fn ahead(state: Game) -> Text {
 
 pub fn refusal(reason: Refusal) -> Text {
   match reason {
+    :elephant_name(name, letter) =>
+      "{name} is in family {letter}. Name families by their letters.\n"
     :no_families => "Name some families by their letters.\n"
     :not_on_shore(letter) if letter is 'A'..='Z' => "Family {letter} isn't on the shore.\n"
     :not_on_shore(_) => "Families are named by the letters A to Z.\n"

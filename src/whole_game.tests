@@ -330,7 +330,18 @@ fn make_move(
     }
   }
 
-  reply = sitting.respond("bid {name_of(group.reversed())} {coins}")
+  // The letters are typed backward. If that spells a name, it's refused, and they're typed in
+  // order.
+  backward = name_of(group.reversed())
+  var reply = sitting.respond("bid {backward} {coins}")
+  for family in shore {
+    for elephant in family.elephants.filter(elephant => elephant.name.upper_ascii() == backward) {
+      expect reply
+        == "{elephant.name} is in family {family.letter}. Name families by their letters.\n"
+      reply = sitting.respond("bid {name_of(group)} {coins}")
+    }
+  }
+
   (tonnes, least) = (weight_of(group), least_for(group, fare))
   expect (reply == "That group weighs {tonnes} tonnes, so its fare is {least} coins.\n")
     == (fare is not none and tonnes <= limit and coins < least)
@@ -424,4 +435,8 @@ test "a whole game prints what the rules say" (seed: Int, flights: [Moves; 6]) {
 
 test "so does a game with a fare" (seed: Int, fare: Fare, flights: [Moves; 6]) {
   check_game(seed, fare, flights)
+}
+
+test "so does one in which a group's letters, typed backward, are a name" {
+  check_game(11, none, [[], [], [], [:bid([1, 4, 5], 20)], [], []])  // INO, while Oni is waiting.
 }

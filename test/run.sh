@@ -10,6 +10,13 @@ seed=$(sed -n '1s/.*(island \([0-9]*\))$/\1/p' first)
 "$PROGRAM" --seed "$seed" < passes > second
 diff first second
 
+# A name is found after a million other words.
+{
+  printf 'bid '
+  yes A | head -n 1000000 | tr '\n' ' '
+  printf 'Dab 5\n'
+} | "$PROGRAM" --seed 44 | grep -x 'Dab is in family D. Name families by their letters.' > found
+
 # Damaged and very long lines are refused, and the game goes on.
 {
   printf 'bid \377\376 5\nbid '
