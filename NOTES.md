@@ -1,7 +1,7 @@
 # Notes
 
 ## Open questions
-- Should a report ever say that less than the fare "was enough"? The fare's ticket has a flight reported as before, but then `E 6` on island 44 with `--fare 3` would get "1 was enough", though a bid of 1 is refused. That breaks rule 5, so for now the price that was enough is never below the group's fare, and that row says "just enough". The same goes for the rivals, who adjust by that price, so one who paid just the fare hasn't overpaid (rule 9).
+None.
 
 ## Rules that must always hold
 1. The roc takes the bids that bring in the most money that it can lift, and is never overloaded.
@@ -37,6 +37,7 @@
 - `--fare N` sets a fare of N coins a tonne for the whole game. N is a whole number from 1 to 20, and anything else is refused with exit code 2. A group's fare is N times its tonnes. It's the least that anyone may bid, and isn't charged on top.
 - With a fare, the board says "The roc's fare is 3 coins a tonne." straight after the purses. `worth`, `ideas`, `ahead`, the opening story and `help` don't mention it.
 - A bid below the fare, even of 0 or less, is refused with the group's weight and fare, and any earlier bid on that group stands. Wrong letters and too much weight are reported before the fare, and too small a purse after it.
+- The price that "was enough" is never below the group's fare. Rivals adjust by that price, so one who paid just the fare hasn't overpaid.
 - A price is a whole number of coins, from the group's fare, or 1 if there's none, to the keeper's purse. Each alternative may be for the whole purse, since only one can win.
 - A second bid on a group replaces the first, and counts as the later bid. Bids don't carry over to the next flight.
 - A bid on a group that's too heavy for this flight is refused. Letters may be in any case, and in any order that doesn't spell a name on the shore. A repeated one counts once.
@@ -52,5 +53,5 @@
 - A rival makes up to three bids that don't overlap, at 30% to 90% of their worth rounded down, or its whole purse if that's less. It goes by its own camp, and doesn't look ahead.
 - A rival chooses first the groups that it would pay most for. Of those with the same price, for whatever reason, it takes the one that's worth most to it for each tonne, with no rounding, and then the lighter. Any that still tie go in the order A, B, AB, C, AC, BC, ABC and so on. Its bids reach the auction in the order that it chose them.
 - A rival never raises a price to meet the fare. It passes over a group whose price would be below its fare, even if that's only for want of coins. Such a group isn't one of its three bids, and doesn't keep it from bidding on some of the same families.
-- After a flight, the percentage of a rival who overpaid moves halfway down to the least whole one that would have been enough, and a loser's halfway up to what their nearest miss needed. So a rival who overpaid by under 1% of the worth, or lost only for want of coins, may stay as they were. One who made no bid always does. No mood is printed for a rival who hasn't changed.
+- After a flight, the percentage of a rival who overpaid moves halfway down to the least whole one that would have been enough, and a loser's halfway up to what their nearest miss needed. The percentage that they move halfway to is never below 30 or above 90, so one at 60% who could have won with 3% goes to 45%. A rival who overpaid by under 1% of the worth, or lost only for want of coins, may stay as they were. One who made no bid always does. No mood is printed for a rival who hasn't changed.
 - `quit` or the end of the input stops the game, and shows the scores so far without a winner. Bids that haven't flown are dropped.

@@ -223,6 +223,13 @@ test "rivals who won with just enough stay as they were" {
   expect sitting.opponents[1..] == rivals.lineup[1..]
 }
 
+test "a rival who could have won with a coin only moves halfway to 30%" {
+  var sitting = after(44, ["E 15"])
+  expect sitting.respond("fly").lines()[8] == "WON   Sinbad   F           4     22  1 was enough"
+  expect (rivals.lineup[2].boldness, sitting.opponents[2].boldness) == (60, 45)
+  expect sitting.respond("fly").lines().has("lost  Sinbad   AB          6     25  needed 50")
+}
+
 test "a loser who couldn't have bid the needed price is told what they had" {
   var sitting = after(3, ["A 140"])
   expect sitting.respond("fly").lines()[8..11] == [
