@@ -89,19 +89,16 @@ fn Rival.ranked(
 
   var choices = groups.filter_map(group => @choice(group, camp, purse, fare))
 
-  // The order is a valid one, since a group that has a price is worth something.
+  // A group that has a price is worth something.
   prove every choice in choices {
     choice.worth >= 1
       and choice.worth == added_worth(choice.bid, camp)
       and choice.tonnes == auction.weight(choice.bid)
   }
 
+  // So multiplying across gives an order that can be sorted by.
   prove is_strict_weak_order(choices, comes_before)
   choices.sort_with(comes_before)
-  prove every choice in choices {
-    choice.worth == added_worth(choice.bid, camp) and choice.tonnes == auction.weight(choice.bid)
-  }
-
   choices.map(choice => choice.bid)
 }
 
