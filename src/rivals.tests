@@ -170,7 +170,7 @@ test "each bid is the rival's best choice of those that meet any fare and don't 
 
 type Few = Int where 1 <= it <= 4
 
-test "so it is among families that are much alike, where ties are common" (
+test "each bid is the rival's best choice among families so alike that ties are common" (
   boldness: Boldness,
   purse: Few,
   kinds: [(Few, Few, Bool); 6],

@@ -1,8 +1,24 @@
 import ./island { Stay }
 import ./samples { family, small_island }
 
+// How many flights the player lets go by, which leaves at least the last one.
+type Passes = Int where 0 <= it <= 5
+
+// A sitting in which the player has passed for some flights, and has then typed these lines.
+fn set_up(
+  take setting: Island,
+  fare: Fare? = none,
+  passes: Passes = 0,
+  typed: [Str] = [],
+) -> Session {
+  var sitting = Session(setting, fare)
+  for _ in 0..passes { _ = sitting.respond("fly") }
+  for line in typed { _ = sitting.respond(line) }
+  sitting
+}
+
 test "the board shows the shore, the purses and the player's bids" {
-  var sitting = Session(small_island())
+  var sitting = set_up(small_island())
   expect sitting.respond("ba 30")
     == "You bid 30 for AB: 8 tonnes, worth 45 to you, so you'd gain 15.\n"
   expect sitting.respond("d 30")
@@ -24,7 +40,7 @@ test "the board shows the shore, the purses and the player's bids" {
 }
 
 test "the player can size up groups before bidding" {
-  var sitting = Session(small_island())
+  var sitting = set_up(small_island())
   expect sitting.respond("worth ba") == "AB: 8 tonnes, worth 45 to you.\n"
   expect sitting.respond("worth abc")
     == "ABC: 11 tonnes, worth 61 to you. That's too heavy for this flight.\n"
@@ -40,7 +56,7 @@ test "the player can size up groups before bidding" {
 }
 
 test "each mistake is explained, and changes nothing" {
-  var sitting = Session(small_island())
+  var sitting = set_up(small_island())
   expect sitting.respond("bid AE 5") == "Family E isn't on the shore.\n"
   expect sitting.respond("bid A\u{1b} 5") == "Families are named by the letters A to Z.\n"
   expect sitting.respond("bid AD 5") == "That group weighs 9 tonnes, and the roc can only lift 8.\n"
@@ -50,58 +66,49 @@ test "each mistake is explained, and changes nothing" {
   expect sitting.respond("drop") == "Name some families by their letters.\n"
   expect sitting.respond("dance") == "I don't know that one. Type help for the commands.\n"
   expect sitting.respond("") == ""
-  expect sitting == Session(small_island())
-}
-
-test "the player's bids are sealed from the rivals" (
-  seed: Int,
-  earlier_flights: [Bool; 5],
-  coins: u8,
-) {
-  var passing = Session(Island(seed))
-  for _ in 0..earlier_flights.count(flies => flies) { _ = passing.fly() }
-  var bidding = copy passing
-  for family in bidding.state.shore() { _ = bidding.respond("bid {family.letter} {coins}") }
-  rival_bids =
-    bidding.hold_auction().verdicts.map(verdict => verdict.bid).filter(bid => bid.keeper != :you)
-  expect rival_bids == passing.hold_auction().verdicts.map(verdict => verdict.bid)
+  expect sitting == set_up(small_island())
 }
 
 type Offers = List<(u16, u8, Bool)> where it.size <= 12
 
-test "so are bids on any groups, at any prices, even if they're dropped" (
+// Holds the auction in a copy of the sitting.
+fn auctioned_bids(take sitting: Session) -> List<Bid> {
+  sitting.hold_auction().verdicts.map(verdict => verdict.bid)
+}
+
+test "rivals bid the same whatever the player has bid, dropped or had refused" (
   seed: Int,
-  earlier_flights: [Bool; 5],
+  passes: Passes,
+  coins_for_each_family: u8,
   offers: Offers,
 ) {
-  var passing = Session(Island(seed))
-  for _ in 0..earlier_flights.count(flies => flies) { _ = passing.fly() }
-  var bidding = copy passing
-  groups = families.liftable_groups(bidding.state.shore(), bidding.state.limit())
+  var sitting = set_up(Island(seed), passes: passes)
+  when_passing = auctioned_bids(sitting)
+  for family in sitting.state.shore() {
+    _ = sitting.respond("bid {family.letter} {coins_for_each_family}")
+  }
+
+  expect auctioned_bids(sitting).filter(bid => bid.keeper != :you) == when_passing
+
+  groups = families.liftable_groups(sitting.state.shore(), sitting.state.limit())
   for (pick, coins, is_dropped) in offers {
     letters = families.letters(groups[Int(pick) % groups.size])
-    expect bidding.respond("bid {letters} {coins % 150 + 1}").starts_with("You bid")
+    expect sitting.respond("bid {letters} {coins % 150 + 1}").starts_with("You bid")
     if is_dropped {
-      expect bidding.respond("drop {letters}").starts_with("You take back")
+      expect sitting.respond("drop {letters}").starts_with("You take back")
     }
   }
 
-  rival_bids =
-    bidding.hold_auction().verdicts.map(verdict => verdict.bid).filter(bid => bid.keeper != :you)
-  expect rival_bids == passing.hold_auction().verdicts.map(verdict => verdict.bid)
+  expect auctioned_bids(sitting).filter(bid => bid.keeper != :you) == when_passing
 }
 
 test "rivals adjust after a flight" {
-  var sitting = Session(small_island())
-  _ = sitting.respond("bid AB 150")
-  _ = sitting.respond("fly")
+  sitting = set_up(small_island(), typed: ["bid AB 150", "fly"])
   for at, rival in sitting.opponents { expect rival.boldness > rivals.lineup[at].boldness }
 }
 
 test "island 3 plays as the README shows, and says which way each rival has adjusted" {
-  var sitting = Session(Island(3))
-  _ = sitting.respond("bid AB 30")
-  _ = sitting.respond("bid F 15")
+  var sitting = set_up(Island(3), typed: ["bid AB 30", "bid F 15"])
   expect sitting.respond("fly").lines()[3..15] == [
     "            (FFFF)(BBBBBCCC)",
     "The roc lifts 7 elephants, 12 of 12 tonnes, for 71 coins.",
@@ -119,8 +126,7 @@ test "island 3 plays as the README shows, and says which way each rival has adju
 }
 
 test "quitting shows the scores so far, with no winner and without the bids that haven't flown" {
-  var sitting = Session(small_island())
-  for line in ["bid AB 100", "fly", "bid D 50"] { _ = sitting.respond(line) }
+  var sitting = set_up(small_island(), typed: ["bid AB 100", "fly", "bid D 50"])
   expect sitting.respond("quit") == """
 
     You leave the island early.
@@ -135,21 +141,15 @@ test "quitting shows the scores so far, with no winner and without the bids that
 }
 
 test "any line is answered in whole lines" (seed: Int, verb: u8, rest: Text) {
-  var sitting = Session(Island(seed))
+  var sitting = set_up(Island(seed))
   reply = sitting.respond(["", "bid ", "drop "][verb % 3] + rest)
   expect reply.is_empty() or reply.ends_with("\n")
-}
-
-fn after(seed: Int, lines: [Str]) -> Session {
-  var sitting = Session(Island(seed))
-  for line in lines { _ = sitting.respond(line) }
-  sitting
 }
 
 const unknown: Str = "I don't know that one. Type help for the commands.\n"
 
 test "a command with a number after it isn't a bid, though its letters can be bid on" {
-  var sitting = after(5, ["fly", "fly", "fly"])
+  var sitting = set_up(Island(5), passes: 3)
   for line in ["look 3", "FLY 30", "quit 1", "ideas 2"] { expect sitting.respond(line) == unknown }
   expect sitting.respond("drop KLO") == "You have no bid on that group.\n"
   expect sitting.respond("bid look 3")
@@ -192,7 +192,7 @@ test "only bid places a bid, and a command that takes nothing is refused with mo
   gap: u8,
   tail: Tail,
 ) {
-  start = Session(alphabet_island())
+  start = set_up(alphabet_island())
   space = [" ", "\t", "  ", "\u{a0}"][gap % 4]
   rest = match tail {
     :price(coins) => "{coins}"
@@ -211,7 +211,7 @@ test "only bid places a bid, and a command that takes nothing is refused with mo
 }
 
 test "rivals who won with just enough stay as they were" {
-  var sitting = Session(Island(11))
+  var sitting = set_up(Island(11))
   expect sitting.respond("fly").lines()[6..12] == [
     "WON   Hasan    E           5     15  just enough",
     "WON   Sinbad   AB          8     46  just enough",
@@ -224,14 +224,14 @@ test "rivals who won with just enough stay as they were" {
 }
 
 test "a rival who could have won with a coin only moves halfway to 30%" {
-  var sitting = after(44, ["E 15"])
+  var sitting = set_up(Island(44), typed: ["E 15"])
   expect sitting.respond("fly").lines()[8] == "WON   Sinbad   F           4     22  1 was enough"
   expect (rivals.lineup[2].boldness, sitting.opponents[2].boldness) == (60, 45)
   expect sitting.respond("fly").lines().has("lost  Sinbad   AB          6     25  needed 50")
 }
 
 test "a loser who couldn't have bid the needed price is told what they had" {
-  var sitting = after(3, ["A 140"])
+  var sitting = set_up(Island(3), typed: ["A 140"])
   expect sitting.respond("fly").lines()[8..11] == [
     "lost  Zubaida  AEF        11     64  needed 195, but had 150",
     "lost  Zubaida  BC          8     19  needed 54",
@@ -243,7 +243,7 @@ test "a loser who couldn't have bid the needed price is told what they had" {
 }
 
 test "what a keeper had is their purse before paying, and all of it could have been bid" {
-  var sitting = after(1, ["A 112", "fly", "G 24", "C 5", "B 5"])
+  var sitting = set_up(Island(1), typed: ["A 112", "fly", "G 24", "C 5", "B 5"])
   expect sitting.respond("fly").lines()[6..10] == [
     "WON   You      G           3     24  just enough (worth 6 to you)",
     "WON   Zubaida  BC          9     63  just enough",
@@ -253,7 +253,7 @@ test "what a keeper had is their purse before paying, and all of it could have b
 }
 
 test "small bidders are credited, though one of them had a larger bid that's secret" {
-  var sitting = after(17, ["fly"])
+  var sitting = set_up(Island(17), passes: 1)
   expect bids_of(sitting.opponents[2], sitting.state)[0].price == 43  // Sinbad's, and the highest.
   expect sitting.respond("fly").lines()[6..12] == [
     "WON   Hasan    C           4     32  21 was enough",
@@ -265,13 +265,13 @@ test "small bidders are credited, though one of them had a larger bid that's sec
   ]
 }
 
-test "so are they when the larger bid is the player's own" {
-  var sitting = after(1, ["A 32", "BD 53"])
+test "small bidders are credited, though one of them is the player and had a larger bid" {
+  var sitting = set_up(Island(1), typed: ["A 32", "BD 53"])
   expect sitting.respond("fly").lines().has("Together, you and Hasan beat Zubaida, 58 to 52!")
 }
 
-test "they aren't when the loser only bid as much as a winner did" {
-  var sitting = Session(Island(1409))
+test "small bidders aren't credited when the loser only bid as much as a winner did" {
+  var sitting = set_up(Island(1409))
   expect sitting.respond("fly").lines()[6..12] == [
     "WON   Zubaida  F           5     36  just enough",
     "WON   Hasan    C           3     13  11 was enough",
@@ -283,7 +283,7 @@ test "they aren't when the loser only bid as much as a winner did" {
 }
 
 test "once the player has some of a clan, the rest is worth what it would add" {
-  var sitting = Session(Island(3))
+  var sitting = set_up(Island(3))
   expect sitting.respond("worth AC") == "AC: 6 tonnes, worth 69 to you.\n"
   expect sitting.respond("worth ABC") == "ABC: 11 tonnes, worth 136 to you.\n"
   _ = sitting.respond("AC 60")
@@ -304,7 +304,7 @@ test "once the player has some of a clan, the rest is worth what it would add" {
 }
 
 test "a report gives worths as they were, even for a loser whose kin has just won" {
-  var sitting = after(3, ["E 17", "fly", "F 100", "D 5"])
+  var sitting = set_up(Island(3), typed: ["E 17", "fly", "F 100", "D 5"])
   report = sitting.respond("fly")
   expect report.contains("was enough (worth 27 to you)\n")
     and report.contains("(worth 39 to you)\n")
@@ -312,13 +312,13 @@ test "a report gives worths as they were, even for a loser whose kin has just wo
 }
 
 test "a rival goes after the rest of its clans" {
-  var sitting = after(16, ["fly"])
+  var sitting = set_up(Island(16), passes: 1)
   expect sitting.respond("fly").lines()[6] == "WON   Zubaida  AF         11     80  63 was enough"
   expect (sitting.state.reward(:zubaida), sitting.state.purse(:zubaida)) == (254, 4)
 }
 
 test "the board shows the extra for kin in the player's camp, and who has kin of the shore's clans" {
-  var sitting = after(3, ["AC 60", "fly"])
+  var sitting = set_up(Island(3), typed: ["AC 60", "fly"])
   expect sitting.respond("look") == """
 
     === Flight 2 of 6: the roc can lift 12 tonnes ===
@@ -338,7 +338,7 @@ test "the board shows the extra for kin in the player's camp, and who has kin of
 }
 
 test "a clan that's split between camps has one line, and only the player's part adds worth" {
-  var sitting = after(12, ["E 36"])
+  var sitting = set_up(Island(12), typed: ["E 36"])
   board = sitting.respond("fly")
   expect board.contains("\nD  Dalia with Stomp and Thimble       6  16+24  Teak    ~ last chance\n")
   expect board.contains("  -\nTeak kin in camp: You E, Hasan F\nPurses: ")
@@ -349,7 +349,7 @@ fn reunions_in(report: Str) -> List<Text> {
 }
 
 test "a clan that's gathered by small bids has reunions, and its whole worth" {
-  var sitting = Session(Island(3))
+  var sitting = set_up(Island(3))
   expect sitting.respond("worth DEF").starts_with("DEF: 13 tonnes, worth 100 to you.")
   for line in ["E 17", "fly", "F 17", "D 5"] { _ = sitting.respond(line) }
   expect sitting.respond("fly").lines()[14..18] == [
@@ -364,7 +364,7 @@ test "a clan that's gathered by small bids has reunions, and its whole worth" {
 }
 
 test "a winner has a reunion for each clan, however many of it arrive" {
-  var two_clans = after(16, ["fly"]), two_arrivals = after(5, ["fly", "fly"])
+  var two_clans = set_up(Island(16), passes: 1), two_arrivals = set_up(Island(5), passes: 2)
   expect reunions_in(two_clans.respond("fly")) == [
     "Reunion in Zubaida's camp: A with BC (Teak).",
     "Reunion in Zubaida's camp: F with E (Ebony).",
@@ -376,7 +376,7 @@ test "a winner has a reunion for each clan, however many of it arrive" {
 }
 
 test "camps shows the standings, and play goes on with the bids as they were" {
-  start = after(16, ["fly", "fly", "fly", "K 5"])
+  start = set_up(Island(16), passes: 3, typed: ["K 5"])
   var sitting = copy start
   expect sitting.respond("camps") == """
     Keeper   Elephants  Reward  Purse  Score  Camp
@@ -390,7 +390,7 @@ test "camps shows the standings, and play goes on with the bids as they were" {
 }
 
 test "ahead shows the next flight as if nobody flew on this one, and changes nothing" {
-  start = after(3, ["AC 60", "fly", "B 30", "G 5"])
+  start = set_up(Island(3), typed: ["AC 60", "fly", "B 30", "G 5"])
   var sitting = copy start
   expect sitting.respond("ahead") == """
     Flight 3 will lift 10 tonnes. Unless they fly now, these will be waiting:
@@ -411,7 +411,7 @@ test "ahead shows the next flight as if nobody flew on this one, and changes not
 }
 
 test "ahead sees as far as the last flight, and the game ends with every camp" {
-  var sitting = after(20, ["A 15", "fly", "B 34", "fly", "C 25", "fly", "fly"])
+  var sitting = set_up(Island(20), typed: ["A 15", "fly", "B 34", "fly", "C 25", "fly", "fly"])
   preview = sitting.respond("ahead")
   expect preview.starts_with("Flight 6 will lift 12 tonnes.") and preview.count("last chance") == 9
   _ = sitting.respond("fly")
@@ -428,7 +428,7 @@ test "ahead sees as far as the last flight, and the game ends with every camp" {
 }
 
 test "the opening tells of camps, and the help has the commands for them" {
-  opening = Session(Island(3)).opening()
+  opening = set_up(Island(3)).opening()
   expect opening.lines()[5..12] == [
     "Bid on as many groups as you like. At most one of them can win, and you only",
     "pay for that one. The families that you win fly whole to your camp. There, each",
@@ -445,8 +445,7 @@ test "the opening tells of camps, and the help has the commands for them" {
 }
 
 test "rivals leave out the groups that they wouldn't pay the fare for" {
-  var sitting = Session(Island(3), 3)
-  for line in ["F 15", "AB 30"] { _ = sitting.respond(line) }
+  var sitting = set_up(Island(3), fare: 3, typed: ["F 15", "AB 30"])
   expect sitting.respond("fly").lines()[6..13] == [
     "WON   Hasan    F           4     17  16 was enough",
     "WON   Sinbad   BC          8     54  47 was enough",
@@ -459,7 +458,7 @@ test "rivals leave out the groups that they wouldn't pay the fare for" {
 }
 
 test "a rival with no bid stays as bold as it was" {
-  var sitting = Session(Island(3), 20)
+  var sitting = set_up(Island(3), fare: 20)
   expect sitting.respond("fly")
     .starts_with("\nNobody bids, and the roc flies off empty.\n\n=== Flight 2")
   expect sitting.opponents == rivals.lineup
@@ -467,7 +466,7 @@ test "a rival with no bid stays as bold as it was" {
 
 test "the price that was enough is one that could have been bid" {
   (coins, remark) = each((6, "just enough"), (9, "6 was enough"))
-  var sitting = Session(Island(44), 3)
+  var sitting = set_up(Island(44), fare: 3)
   expect sitting.respond("E 5") == "That group weighs 2 tonnes, so its fare is 6 coins.\n"
   _ = sitting.respond("E {coins}")
   expect sitting.respond("fly").lines()[6]
@@ -477,7 +476,7 @@ test "the price that was enough is one that could have been bid" {
 test "a rival has only overpaid by what's above the fare" {
   (worth, remark, boldness) = each((40, "just enough", 50), (50, "20 was enough", 45))
   stays = [Stay { family: family('A', 4, worth), first_flight: 1, last_flight: 2 }]
-  var sitting = Session(Island.of(stays, [8, 8]), 5)
+  var sitting = set_up(Island.of(stays, [8, 8]), fare: 5)
   for edit rival in sitting.opponents {
     rival.boldness = if rival.keeper == :hasan { 50 } else { 30 }
   }
@@ -487,7 +486,7 @@ test "a rival has only overpaid by what's above the fare" {
 }
 
 test "a bid below the fare is refused, and the board shows the fare and the bid that stands" {
-  var sitting = Session(Island(44), 3)
+  var sitting = set_up(Island(44), fare: 3)
   refusal = "That group weighs 2 tonnes, so its fare is 6 coins.\n"
   bid_line = "You bid 6 for E: 2 tonnes, worth 16 to you, so you'd gain 10.\n"
   for line in ["E 1", "E 0", "bid E -2", "E 5"] { expect sitting.respond(line) == refusal }
@@ -499,7 +498,7 @@ test "a bid below the fare is refused, and the board shows the fare and the bid 
 }
 
 test "wrong letters and too much weight are reported before the fare, and the purse after it" {
-  var sitting = Session(Island(3), 20)
+  var sitting = set_up(Island(3), fare: 20)
   expect sitting.respond("G 1") == "Family G isn't on the shore.\n"
   expect sitting.respond("ABCD 1") == "That group weighs 16 tonnes, and the roc can only lift 12.\n"
   expect sitting.respond("AB 150") == "That group weighs 8 tonnes, so its fare is 160 coins.\n"
@@ -510,7 +509,7 @@ test "the fare changes nothing in the story, the help, worth, ideas or ahead" (
   seed: Int,
   fare: Fare,
 ) {
-  var plain = Session(Island(seed)), with_fare = Session(Island(seed), fare)
+  var plain = set_up(Island(seed)), with_fare = set_up(Island(seed), fare: fare)
   expect with_fare.opening().lines().filter(line => not line.starts_with("The roc's fare is "))
     == plain.opening().lines()
   for line in ["help", "worth A", "worth ABCDEF", "ideas", "ahead", "camps"] {
@@ -519,7 +518,7 @@ test "the fare changes nothing in the story, the help, worth, ideas or ahead" (
 }
 
 test "a fare lasts the whole game, and shuts out a rival whose purse is too small for it" {
-  var sitting = Session(Island(53), 3)
+  var sitting = set_up(Island(53), fare: 3)
   screens = List.filled_by(6, _ => sitting.respond("fly"))
   for screen in screens[..5] {
     expect screen.contains("\nThe roc's fare is 3 coins a tonne.\n")
@@ -559,14 +558,14 @@ test "a rival spends its last coins on the family that's worth most to it" {
     ),
   )
 
-  var sitting = after(seed, ["fly", "fly", "fly", "fly", "fly"])
+  var sitting = set_up(Island(seed), passes: 5)
   screen = sitting.respond("fly")
   expect screen.lines()[6] == row
   expect screen.contains("\nZubaida         {standing}\n") and screen.ends_with("\nZubaida wins.\n")
 }
 
 test "a rival's bids at one price are in order of worth for each tonne, whatever its purse" {
-  var sitting = Session(Island(16))
+  var sitting = set_up(Island(16))
   expect sitting.respond("fly").lines()[10..13] == [
     "lost  Sinbad   A           5     16  needed 45",
     "lost  Sinbad   CE          7     16  needed 62",
@@ -580,9 +579,8 @@ test "a rival's bids at one price are in order of worth for each tonne, whatever
   ]
 }
 
-test "so they are with a fare" {
-  var sitting = Session(Island(2), 2)
-  for _ in 0..2 { _ = sitting.respond("fly") }
+test "with a fare, a rival's bids at one price are in order of worth for each tonne" {
+  var sitting = set_up(Island(2), fare: 2, passes: 2)
   expect sitting.respond("fly").lines()[8..11] == [
     "lost  Zubaida  F           5     22  needed 26, but had 22",
     "lost  Zubaida  KL          8     22  needed 55, but had 22",
@@ -591,7 +589,7 @@ test "so they are with a fare" {
 }
 
 test "an elephant's name is refused, though its letters are a group that can be bid on" {
-  var sitting = after(11, ["fly", "fly", "fly", "O 12"])
+  var sitting = set_up(Island(11), passes: 3, typed: ["O 12"])
   oni = "Oni is in family O. Name families by their letters.\n"
   for line in ["bid Oni 20", "oni 20"] { expect sitting.respond(line) == oni }
   expect sitting.respond("worth SESAME")
@@ -604,7 +602,7 @@ test "an elephant's name is refused, though its letters are a group that can be 
 }
 
 test "the first name is reported before any other fault, and other words are read as letters" {
-  var sitting = Session(Island(44))
+  var sitting = set_up(Island(44))
   for (line, reply) in [
     ("bid Amara 20", "Amara is in family A. Name families by their letters."),
     ("DAB 20", "Dab is in family D. Name families by their letters."),
@@ -626,18 +624,10 @@ test "the first name is reported before any other fault, and other words are rea
 }
 
 test "a name is reported before the fare, and is only letters once its elephant has flown" {
-  var sitting = Session(Island(44), 3)
+  var sitting = set_up(Island(44), fare: 3)
   expect sitting.respond("Esi 1") == "Esi is in family E. Name families by their letters.\n"
   for line in ["E 10", "fly"] { _ = sitting.respond(line) }
   expect sitting.respond("worth Esi") == "Family E isn't on the shore.\n"
-}
-
-type Passes = Int where 0 <= it <= 5
-
-fn after_passing(seed: Int, flights: Passes) -> Session {
-  var sitting = Session(Island(seed))
-  for _ in 0..flights { _ = sitting.respond("fly") }
-  sitting
 }
 
 // Every line that names this group, with a price if it needs one.
@@ -653,12 +643,12 @@ type Words = List<Word> where 1 <= it.size <= 4
 
 test "a word is read as letters unless it's the name of an elephant on the board" (
   seed: Int,
-  flights: Passes,
+  passes: Passes,
   picks: Words,
   capitals: u8,
   price: i16,
 ) {
-  var start = after_passing(seed, flights)
+  var start = set_up(Island(seed), passes: passes)
   rows = start.respond("look")
     .lines()
     .filter(line => line.size > 3 and line[1..3] == "  " and line[0] != ' ')
@@ -686,9 +676,9 @@ test "a word is read as letters unless it's the name of an elephant on the board
 
 test "every group that the roc can lift can be bid on, with its letters in alphabetical order" (
   seed: Int,
-  flights: Passes,
+  passes: Passes,
 ) {
-  var sitting = after_passing(seed, flights)
+  var sitting = set_up(Island(seed), passes: passes)
   for group in families.liftable_groups(sitting.state.shore(), sitting.state.limit()) {
     letters = families.letters(group.sorted_by(member => member.letter))
     for line in ["bid {letters} 1", "{letters} 1"] {

@@ -433,10 +433,14 @@ test "a whole game prints what the rules say" (seed: Int, flights: [Moves; 6]) {
   check_game(seed, none, flights)
 }
 
-test "so does a game with a fare" (seed: Int, fare: Fare, flights: [Moves; 6]) {
+test "a whole game with a fare prints what the rules say" (
+  seed: Int,
+  fare: Fare,
+  flights: [Moves; 6],
+) {
   check_game(seed, fare, flights)
 }
 
-test "so does one in which a group's letters, typed backward, are a name" {
+test "a whole game prints what the rules say when a group's letters, typed backward, are a name" {
   check_game(11, none, [[], [], [], [:bid([1, 4, 5], 20)], [], []])  // INO, while Oni is waiting.
 }
