@@ -1,4 +1,5 @@
 import ./samples { family, small_island }
+import ./screens { Report }
 
 fn played(bids: [(Keeper, Str, Int)]) -> (Game, Outcome) {
   var state = Game(small_island())
@@ -16,18 +17,22 @@ test "a flight shows the winners, the prices and what each loser needed" {
     (:hasan, "B", 9),
     (:hasan, "D", 2),
   ])
-  expect flight(outcome).lines()[3..] == [
-    "              (AAAA)(BBBB)",
-    "The roc lifts 8 elephants, 8 of 8 tonnes, for 23 coins.",
-    "      Keeper   Group  Tonnes  Price",
+  report = Report(flight(outcome))
+  expect report.talons == "              (AAAA)(BBBB)"
+  expect report.summary == "The roc lifts 8 elephants, 8 of 8 tonnes, for 23 coins."
+  expect report.heading == "      Keeper   Group  Tonnes  Price"
+  expect report.rows == [
     "WON   You      A           4     14  13 was enough (worth 20 to you)",
     "WON   Hasan    B           4      9  8 was enough",
     "lost  You      D           5      3  needed 24 (worth 24 to you)",
     "lost  Zubaida  AB          8     22  needed 24",
     "lost  Zubaida  CD          8     18  needed 24",
+  ]
+  expect report.remarks == [
     "Together, you and Hasan beat Zubaida, 23 to 22!",
     "The water rises, and C0, C1 and C2 must swim for it.",
   ]
+  expect flight(outcome).ends_with("must swim for it.\n")
 }
 
 test "it's no upset when the highest bid wins" {

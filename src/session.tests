@@ -1,5 +1,6 @@
 import ./island { Stay }
 import ./samples { family, small_island }
+import ./screens { Report }
 
 // How many flights the player lets go by, which leaves at least the last one.
 type Passes = Int where 0 <= it <= 5
@@ -109,10 +110,11 @@ test "rivals adjust after a flight" {
 
 test "island 3 plays as the README shows, and says which way each rival has adjusted" {
   var sitting = set_up(Island(3), typed: ["bid AB 30", "bid F 15"])
-  expect sitting.respond("fly").lines()[3..15] == [
-    "            (FFFF)(BBBBBCCC)",
-    "The roc lifts 7 elephants, 12 of 12 tonnes, for 71 coins.",
-    "      Keeper   Group  Tonnes  Price",
+  report = Report(sitting.respond("fly"))
+  expect report.talons == "            (FFFF)(BBBBBCCC)"
+  expect report.summary == "The roc lifts 7 elephants, 12 of 12 tonnes, for 71 coins."
+  expect report.heading == "      Keeper   Group  Tonnes  Price"
+  expect report.rows == [
     "WON   Hasan    F           4     17  16 was enough",
     "WON   Sinbad   BC          8     54  47 was enough",
     "lost  You      AB          8     30  needed 54 (worth 66 to you)",
@@ -120,6 +122,8 @@ test "island 3 plays as the README shows, and says which way each rival has adju
     "lost  Zubaida  AEF        11     64  needed 72",
     "lost  Zubaida  BC          8     19  needed 54",
     "lost  Zubaida  D           5     11  needed 35",
+  ]
+  expect report.remarks == [
     "Together, Hasan and Sinbad beat Zubaida, 71 to 64!",
     "Zubaida grows bolder. Hasan grows thriftier. Sinbad grows thriftier.",
   ]
@@ -212,11 +216,14 @@ test "only bid places a bid, and a command that takes nothing is refused with mo
 
 test "rivals who won with just enough stay as they were" {
   var sitting = set_up(Island(11))
-  expect sitting.respond("fly").lines()[6..12] == [
+  report = Report(sitting.respond("fly"))
+  expect report.rows == [
     "WON   Hasan    E           5     15  just enough",
     "WON   Sinbad   AB          8     46  just enough",
     "lost  Zubaida  BCF        13     61  needed 62",
     "lost  Zubaida  ADE        12     21  needed 61",
+  ]
+  expect report.remarks == [
     "Together, Hasan and Sinbad tie with Zubaida at 61, and win the tiebreak!",
     "Zubaida grows bolder.",
   ]
@@ -225,28 +232,30 @@ test "rivals who won with just enough stay as they were" {
 
 test "a rival who could have won with a coin only moves halfway to 30%" {
   var sitting = set_up(Island(44), typed: ["E 15"])
-  expect sitting.respond("fly").lines()[8] == "WON   Sinbad   F           4     22  1 was enough"
+  expect Report(sitting.respond("fly")).rows_of(:sinbad)
+    == ["WON   Sinbad   F           4     22  1 was enough"]
   expect (rivals.lineup[2].boldness, sitting.opponents[2].boldness) == (60, 45)
-  expect sitting.respond("fly").lines().has("lost  Sinbad   AB          6     25  needed 50")
+  expect Report(sitting.respond("fly")).rows.has("lost  Sinbad   AB          6     25  needed 50")
 }
 
 test "a loser who couldn't have bid the needed price is told what they had" {
   var sitting = set_up(Island(3), typed: ["A 140"])
-  expect sitting.respond("fly").lines()[8..11] == [
+  expect Report(sitting.respond("fly")).rows_of(:zubaida) == [
     "lost  Zubaida  AEF        11     64  needed 195, but had 150",
     "lost  Zubaida  BC          8     19  needed 54",
     "lost  Zubaida  D           5     11  needed 38",
   ]
   _ = sitting.respond("H 10")
-  expect sitting.respond("fly").lines()[7]
-    == "lost  You      H           5     10  needed 50, but had 10 (worth 30 to you)"
+  expect Report(sitting.respond("fly")).rows_of(:you)
+    == ["lost  You      H           5     10  needed 50, but had 10 (worth 30 to you)"]
 }
 
 test "what a keeper had is their purse before paying, and all of it could have been bid" {
   var sitting = set_up(Island(1), typed: ["A 112", "fly", "G 24", "C 5", "B 5"])
-  expect sitting.respond("fly").lines()[6..10] == [
+  report = Report(sitting.respond("fly"))
+  expect report.rows_of(:zubaida) == ["WON   Zubaida  BC          9     63  just enough"]
+  expect report.rows_of(:you) == [
     "WON   You      G           3     24  just enough (worth 6 to you)",
-    "WON   Zubaida  BC          9     63  just enough",
     "lost  You      C           4      5  needed 38 (worth 44 to you)",
     "lost  You      B           5      5  needed 39, but had 38 (worth 41 to you)",
   ]
@@ -255,31 +264,38 @@ test "what a keeper had is their purse before paying, and all of it could have b
 test "small bidders are credited, though one of them had a larger bid that's secret" {
   var sitting = set_up(Island(17), passes: 1)
   expect bids_of(sitting.opponents[2], sitting.state)[0].price == 43  // Sinbad's, and the highest.
-  expect sitting.respond("fly").lines()[6..12] == [
+  report = Report(sitting.respond("fly"))
+  expect report.rows == [
     "WON   Hasan    C           4     32  21 was enough",
     "WON   Sinbad   H           6     27  22 was enough",
     "lost  Zubaida  GH         10     41  needed 59, but had 41",
     "lost  Zubaida  AB         10     33  needed 60, but had 41",
     "lost  Zubaida  CI          7     25  needed 37",
+  ]
+  expect report.remarks == [
     "Together, Hasan and Sinbad beat Zubaida, 59 to 41!",
+    "The water rises, and Amara, Pip, Bisa and Plum must swim for it.",
+    "Zubaida grows bolder. Hasan grows thriftier. Sinbad grows thriftier.",
   ]
 }
 
 test "small bidders are credited, though one of them is the player and had a larger bid" {
   var sitting = set_up(Island(1), typed: ["A 32", "BD 53"])
-  expect sitting.respond("fly").lines().has("Together, you and Hasan beat Zubaida, 58 to 52!")
+  expect Report(sitting.respond("fly")).remarks
+    .has("Together, you and Hasan beat Zubaida, 58 to 52!")
 }
 
 test "small bidders aren't credited when the loser only bid as much as a winner did" {
   var sitting = set_up(Island(1409))
-  expect sitting.respond("fly").lines()[6..12] == [
+  report = Report(sitting.respond("fly"))
+  expect report.rows == [
     "WON   Zubaida  F           5     36  just enough",
     "WON   Hasan    C           3     13  11 was enough",
     "lost  Sinbad   AB          6     36  needed 37",
     "lost  Sinbad   F           5     34  needed 37",
     "lost  Sinbad   D           5     12  needed 37",
-    "Hasan grows thriftier. Sinbad grows bolder.",
   ]
+  expect report.remarks == ["Hasan grows thriftier. Sinbad grows bolder."]
 }
 
 test "once the player has some of a clan, the rest is worth what it would add" {
@@ -313,7 +329,8 @@ test "a report gives worths as they were, even for a loser whose kin has just wo
 
 test "a rival goes after the rest of its clans" {
   var sitting = set_up(Island(16), passes: 1)
-  expect sitting.respond("fly").lines()[6] == "WON   Zubaida  AF         11     80  63 was enough"
+  expect Report(sitting.respond("fly")).winners()
+    == ["WON   Zubaida  AF         11     80  63 was enough"]
   expect (sitting.state.reward(:zubaida), sitting.state.purse(:zubaida)) == (254, 4)
 }
 
@@ -344,34 +361,32 @@ test "a clan that's split between camps has one line, and only the player's part
   expect board.contains("  -\nTeak kin in camp: You E, Hasan F\nPurses: ")
 }
 
-fn reunions_in(report: Str) -> List<Text> {
-  report.lines().filter(line => line.starts_with("Reunion")).map(line => "{line}")
-}
-
 test "a clan that's gathered by small bids has reunions, and its whole worth" {
   var sitting = set_up(Island(3))
   expect sitting.respond("worth DEF").starts_with("DEF: 13 tonnes, worth 100 to you.")
   for line in ["E 17", "fly", "F 17", "D 5"] { _ = sitting.respond(line) }
-  expect sitting.respond("fly").lines()[14..18] == [
+  expect Report(sitting.respond("fly")).remarks == [
     "Together, you and Sinbad beat Zubaida, 73 to 71!",
     "Reunion in your camp: F with E (Marula).",
     "Reunion in Sinbad's camp: A with BC (Palm).",
     "Zubaida grows bolder. Hasan grows bolder. Sinbad grows thriftier.",
   ]
   _ = sitting.respond("D 44")
-  expect reunions_in(sitting.respond("fly")) == ["Reunion in your camp: D with EF (Marula)."]
+  expect Report(sitting.respond("fly")).reunions() == ["Reunion in your camp: D with EF (Marula)."]
   expect sitting.state.reward(:you) == 100
 }
 
 test "a winner has a reunion for each clan, however many of it arrive" {
   var two_clans = set_up(Island(16), passes: 1), two_arrivals = set_up(Island(5), passes: 2)
-  expect reunions_in(two_clans.respond("fly")) == [
+  expect Report(two_clans.respond("fly")).reunions() == [
     "Reunion in Zubaida's camp: A with BC (Teak).",
     "Reunion in Zubaida's camp: F with E (Ebony).",
   ]
-  expect two_arrivals.respond("fly").lines()[13..15] == [
+  expect Report(two_arrivals.respond("fly")).remarks == [
     "Reunion in Zubaida's camp: AC with B (Lotus).",
     "The water rises, and Dalia, Mint, Puddle, Esi, Midge and Imani must swim for",
+    "it.",
+    "Zubaida grows thriftier. Hasan grows bolder. Sinbad grows bolder.",
   ]
 }
 
@@ -428,30 +443,38 @@ test "ahead sees as far as the last flight, and the game ends with every camp" {
 }
 
 test "the opening tells of camps, and the help has the commands for them" {
-  opening = set_up(Island(3)).opening()
-  expect opening.lines()[5..12] == [
+  [_flood, bidding, scoring, help, ..] =
+    set_up(Island(3)).opening().split_text("\n\n") else panic("the opening has too few paragraphs")
+  expect bidding.lines() == [
     "Bid on as many groups as you like. At most one of them can win, and you only",
     "pay for that one. The families that you win fly whole to your camp. There, each",
     "is worth 50% more for each other family of its clan, whichever flight it came",
     "on. Every keeper values them differently.",
-    "",
+  ]
+  expect scoring.lines() == [
     "Your purse has to last for every flight. At the end, you score what's left in",
     "it, plus the worth of your camp.",
   ]
-  expect opening.lines()[19..21] == [
-    "  ahead       show the next flight's lift, and who will be on the shore",
-    "  camps       show the scores so far, and the families in each camp",
-  ]
+  expect help.contains("""
+
+      look        show the shore, the purses and your bids
+      ahead       show the next flight's lift, and who will be on the shore
+      camps       show the scores so far, and the families in each camp
+
+    """)
 }
 
 test "rivals leave out the groups that they wouldn't pay the fare for" {
   var sitting = set_up(Island(3), fare: 3, typed: ["F 15", "AB 30"])
-  expect sitting.respond("fly").lines()[6..13] == [
+  report = Report(sitting.respond("fly"))
+  expect report.rows == [
     "WON   Hasan    F           4     17  16 was enough",
     "WON   Sinbad   BC          8     54  47 was enough",
     "lost  You      F           4     15  needed 17 (worth 12 to you)",
     "lost  You      AB          8     30  needed 54 (worth 66 to you)",
     "lost  Zubaida  AEF        11     64  needed 72",
+  ]
+  expect report.remarks == [
     "Together, Hasan and Sinbad beat Zubaida, 71 to 64!",
     "Zubaida grows bolder. Hasan grows thriftier. Sinbad grows thriftier.",
   ]
@@ -469,8 +492,8 @@ test "the price that was enough is one that could have been bid" {
   var sitting = set_up(Island(44), fare: 3)
   expect sitting.respond("E 5") == "That group weighs 2 tonnes, so its fare is 6 coins.\n"
   _ = sitting.respond("E {coins}")
-  expect sitting.respond("fly").lines()[6]
-    == "WON   You      E           2      {coins}  {remark} (worth 16 to you)"
+  expect Report(sitting.respond("fly")).rows_of(:you)
+    == ["WON   You      E           2      {coins}  {remark} (worth 16 to you)"]
 }
 
 test "a rival has only overpaid by what's above the fare" {
@@ -481,7 +504,8 @@ test "a rival has only overpaid by what's above the fare" {
     rival.boldness = if rival.keeper == :hasan { 50 } else { 30 }
   }
 
-  expect sitting.respond("fly").lines()[6].ends_with("  {remark}")
+  [winner] = Report(sitting.respond("fly")).winners() else panic("only Hasan can win")
+  expect winner.ends_with("  {remark}")
   expect sitting.opponents.map(rival => Int(rival.boldness)) == [30, boldness, 30]
 }
 
@@ -524,14 +548,16 @@ test "a fare lasts the whole game, and shuts out a rival whose purse is too smal
     expect screen.contains("\nThe roc's fare is 3 coins a tonne.\n")
   }
 
-  expect screens[2].lines()[6..13] == [
+  report = Report(screens[2])  // Zubaida has 3 coins left, and no row.
+  expect report.rows == [
     "WON   Sinbad  KL          8     44  24 was enough",
     "lost  Hasan   K           6     24  needed 45",
     "lost  Hasan   D           5     16  needed 45",
     "lost  Hasan   L           2      6  needed 45",
+  ]
+  expect report.remarks == [
     "The water rises, and Dalia and Fudge must swim for it.",
     "Hasan grows bolder. Sinbad grows thriftier.",
-    "",
   ]
   expect screens[5].ends_with("""
     Keeper   Elephants  Reward  Purse  Score  Camp
@@ -560,19 +586,19 @@ test "a rival spends its last coins on the family that's worth most to it" {
 
   var sitting = set_up(Island(seed), passes: 5)
   screen = sitting.respond("fly")
-  expect screen.lines()[6] == row
+  expect Report(screen).rows_of(:zubaida) == [row]
   expect screen.contains("\nZubaida         {standing}\n") and screen.ends_with("\nZubaida wins.\n")
 }
 
 test "a rival's bids at one price are in order of worth for each tonne, whatever its purse" {
   var sitting = set_up(Island(16))
-  expect sitting.respond("fly").lines()[10..13] == [
+  expect Report(sitting.respond("fly")).rows_of(:sinbad) == [
     "lost  Sinbad   A           5     16  needed 45",
     "lost  Sinbad   CE          7     16  needed 62",
     "lost  Sinbad   F           6      9  needed 44",
   ]
   _ = sitting.respond("fly")
-  expect sitting.respond("fly").lines()[8..11] == [
+  expect Report(sitting.respond("fly")).rows_of(:zubaida) == [
     "lost  Zubaida  D           4      4  needed 24, but had 4",
     "lost  Zubaida  I           4      4  needed 23, but had 4",
     "lost  Zubaida  JK          8      4  needed 62, but had 4",
@@ -581,7 +607,7 @@ test "a rival's bids at one price are in order of worth for each tonne, whatever
 
 test "with a fare, a rival's bids at one price are in order of worth for each tonne" {
   var sitting = set_up(Island(2), fare: 2, passes: 2)
-  expect sitting.respond("fly").lines()[8..11] == [
+  expect Report(sitting.respond("fly")).rows_of(:zubaida) == [
     "lost  Zubaida  F           5     22  needed 26, but had 22",
     "lost  Zubaida  KL          8     22  needed 55, but had 22",
     "lost  Zubaida  AB          7     22  needed 55, but had 22",

@@ -6,6 +6,7 @@ import ./game { Verdict }
 import ./island { Island }
 import ./keepers { Keeper }
 import ./rivals
+import ./screens { Report }
 import ./session { Session }
 
 fn name_of(group: [Family]) -> Text { group.map(family => "{family.letter}").join("") }
@@ -236,8 +237,8 @@ fn check_reunions(report: Str, rows: [Verdict], camps: Camps) {
 
   expect report.count("Reunion") == expected.size
   if expected.size > 0 {
-    start = 6 + rows.size + report.count("Together, ")
-    expect report.lines()[start..start + expected.size].join("\n") == expected.join("\n")
+    remarks = Report(report).remarks
+    expect remarks[report.count("Together, ")..].first_items(expected.size) == expected
   }
 }
 
