@@ -1,4 +1,4 @@
-// Hand-made families and an island, for the other modules' tests.
+// Hand-made families, an island and words, for the other modules' tests.
 import ./families { Elephant, Family }
 import ./island { Island, Stay }
 
@@ -18,4 +18,14 @@ pub fn small_island() -> Island {
     Stay { family: family('E', 2, 8), first_flight: 2, last_flight: 2 },
   ]
   Island.of(stays, [8, 8])
+}
+
+// Each bit says whether a letter of the word is a capital.
+pub fn with_capitals(word: Str, capitals: u8) -> Text {
+  List
+    .filled_by(word.size, at => {
+      letter = word[at..at + 1]
+      if ((capitals >> at) & 1) == 1 { letter.upper_ascii() } else { letter.lower_ascii() }
+    })
+    .join("")
 }
