@@ -1,6 +1,7 @@
 // How a line is read as a command, and how a mistake in one is answered.
 import ../island { Island, Stay }
 import ../samples { family, small_island, with_capitals }
+import ../screens { Report }
 import ../session { game_of, set_up, unknown }
 import ../views
 
@@ -16,6 +17,46 @@ test "each mistake is explained, and changes nothing" {
   expect sitting.respond("dance") == "I don't know that one. Type help for the commands.\n"
   expect sitting.respond("") == ""
   expect sitting == set_up(small_island())
+}
+
+test "bids can be typed loosely, replaced and dropped, and mistakes leave them standing" {
+  var sitting = set_up(Island(3))
+  for line in ["help", "?"] { expect sitting.respond(line) == views.help }
+  bad_bid = "A bid is some families' letters and a whole number of coins, as in: bid AB 30"
+  for (line, reply) in [
+    ("  BID  b a   30 ", "You bid 30 for AB: 8 tonnes, worth 66 to you, so you'd gain 36."),
+    ("bab 35", "You bid 35 for AB: 8 tonnes, worth 66 to you, so you'd gain 31."),
+    ("C 10", "You bid 10 for C: 3 tonnes, worth 24 to you, so you'd gain 14."),
+    ("F 9", "You bid 9 for F: 4 tonnes, worth 12 to you, so you'd gain 3."),
+    ("drop c", "You take back your bid for C."),
+    ("drop C", "You have no bid on that group."),
+    ("drop", "Name some families by their letters."),
+    ("worth", "Name some families by their letters."),
+    ("A 0", "A bid has to be at least 1 coin."),
+    ("A -5", "A bid has to be at least 1 coin."),
+    ("A 151", "You only have 150 coins."),
+    ("bid A,B 30", "Families are named by the letters A to Z."),
+    ("bid A 2.5", bad_bid),
+    ("bid 30", bad_bid),
+  ] {
+    expect sitting.respond(line) == "{reply}\n"
+  }
+
+  expect sitting.respond("look").ends_with("""
+    Purses: You 150, Zubaida 150, Hasan 150, Sinbad 150
+    You bid 35 for AB: 8 tonnes, worth 66 to you, so you'd gain 31.
+    You bid 9 for F: 4 tonnes, worth 12 to you, so you'd gain 3.
+    Place your bids, and then type fly.
+
+    """)
+}
+
+test "a last coin can be bid, but no more" {
+  var sitting = set_up(Island(3), typed: ["A 149", "fly"])
+  expect sitting.respond("D 2") == "You only have 1 coin.\n"
+  _ = sitting.respond("I 1")
+  expect Report(sitting.respond("fly")).rows_of(:you)
+    == ["lost  You      I           3      1  needed 40, but had 1 (worth 32 to you)"]
 }
 
 test "any line is answered in whole lines" (seed: Int, verb: u8, rest: Text) {

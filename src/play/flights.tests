@@ -55,6 +55,30 @@ test "a report gives worths as they were, even for a loser whose kin has just wo
   expect sitting.respond("worth D") == "D: 5 tonnes, worth 55 to you.\n"
 }
 
+test "a replaced bid loses a tie to one that was placed in between" {
+  var sitting = set_up(Island(3), fare: 20, typed: ["A 60", "C 60", "A 60"])
+  expect Report(sitting.respond("fly")).rows == [
+    "WON   You     C           3     60  just enough (worth 24 to you)",
+    "lost  You     A           3     60  needed 61 (worth 22 to you)",
+  ]
+  _ = sitting.respond("G 60")
+  expect Report(sitting.respond("fly")).summary
+    == "The roc lifts 1 elephant, 3 of 12 tonnes, for 60 coins."
+}
+
+test "small bidders can beat the player, or tie and win the tiebreak" {
+  (coins, upset) = each(
+    (42, "Together, Hasan and Sinbad beat you, 43 to 42!"),
+    (43, "Together, Hasan and Sinbad tie with you at 43, and win the tiebreak!"),
+  )
+
+  var sitting = set_up(Island(23), typed: ["AC {coins}"])
+  report = Report(sitting.respond("fly"))
+  expect report.rows_of(:you)
+    == ["lost  You      AC          9     {coins}  needed 44 (worth 54 to you)"]
+  expect report.remarks == [upset, "Zubaida grows bolder."]
+}
+
 test "small bidders are credited, though one of them had a larger bid that's secret" {
   var sitting = set_up(Island(17), passes: 1)
   expect secret_bids(sitting, :sinbad)[0].price == 43  // The highest bid of all.
