@@ -29,6 +29,12 @@ pub spec fn share_a_family(a: Bid, b: Bid) -> Bool {
   any family in a.group { b.group.has(family) }
 }
 
+pub spec fn are_apart(bids: [Bid]) -> Bool {
+  every i, a in bids {
+    every j, b in bids { i == j or not share_a_family(a, b) }
+  }
+}
+
 pub spec fn can_both_win(a: Bid, b: Bid) -> Bool {
   a.keeper != b.keeper and not share_a_family(a, b)
 }

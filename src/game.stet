@@ -5,6 +5,7 @@ import ./auction { Bid, Fare, Price }
 import ./families { Family }
 import ./island { Island, Stay }
 import ./keepers { Keeper }
+import ./outcomes { Outcome, Verdict }
 
 pub const starting_purse = 150
 
@@ -18,7 +19,7 @@ pub type Game {
   // No purse goes below zero.
   claim every keeper: Keeper { spent(@won, keeper) <= starting_purse }
   // No family flies twice, whether in two groups or in one.
-  claim are_apart(@won)
+  claim auction.are_apart(@won)
   claim every bid in @won { has_no_repeats(bid.group) }
   // No family is split or made up: each one that's bid on or flown is the island's, and is whole.
   claim every bid in @won { @island.has_families(bid.group) }
@@ -57,12 +58,6 @@ pub spec fn earned(won: [Bid], keeper: Keeper) -> Int {
   families.as_one_group(rescued(won, keeper), keeper)
 }
 
-pub spec fn are_apart(won: [Bid]) -> Bool {
-  every i, a in won {
-    every j, b in won { i == j or not auction.share_a_family(a, b) }
-  }
-}
-
 pub spec fn has_no_repeats(group: [Family]) -> Bool {
   every family in group { group.count_of(family) == 1 }
 }
@@ -97,25 +92,6 @@ pub type Refusal =
   | price_too_low
   | cannot_afford(purse: Int)
   | no_such_bid
-
-// How one bid did, and the least price at which it would have won. The purse and the camp are its
-// keeper's as they were when the bid was made, before the flight.
-pub data Verdict { bid: Bid, has_won: Bool, needed: Price, purse: Int, camp: List<Family> }
-
-// What the group was worth to its keeper when they bid.
-pub fn Verdict.worth(self) -> Int { families.worth(@bid.group, @camp, @bid.keeper) }
-
-pub data Outcome {
-  verdicts: List<Verdict>,
-  limit: Size,
-  swimmers: List<Family>,  // Those left behind whose ground has now flooded.
-}
-
-pub fn Outcome.winners(self) -> List<Bid> {
-  @verdicts.filter(verdict => verdict.has_won).map(verdict => verdict.bid)
-}
-
-pub fn Outcome.has_won(self, keeper: Keeper) -> Bool { @winners().any(bid => bid.keeper == keeper) }
 
 pub spec fn Game.is_same_but_for_bids(self, other: Game) -> Bool {
   identical(self, Game { ..other, bids: @bids })

@@ -2,8 +2,9 @@
 import unicode
 import ./auction
 import ./families { Family }
-import ./game { Game, Outcome, Verdict }
+import ./game { Game }
 import ./keepers { Keeper }
+import ./outcomes { Outcome, Verdict }
 import ./views { coins, listed }
 
 // A picture of the load, with a letter for each tonne and a dot for each that's spare.

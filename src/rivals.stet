@@ -1,8 +1,8 @@
 // The computer's keepers: what they bid, and how they adjust to each flight's results.
 import ./auction { Bid, Fare }
 import ./families { Family }
-import ./game { Verdict }
 import ./keepers { Keeper }
+import ./outcomes { Verdict }
 
 // A rival's price for a group, as a percentage of what the group is worth to them.
 pub type Boldness = Int where 30 <= it <= 90
@@ -132,7 +132,7 @@ pub fn Rival.bids(
     every bid in result { families.is_picked_from(bid.group, shore) }
   }
 
-  claim game.are_apart(result)
+  claim auction.are_apart(result)
 
   // No group that it could have bid on instead has a higher price, or is a better buy at that one.
   claim every at, bid in result {
@@ -149,7 +149,7 @@ pub fn Rival.bids(
   var bids = List<Bid>()
   for at, choice in ranked {
     // The two tests below keep the bids few and apart.
-    invariant bids.size <= 3 and game.are_apart(bids)
+    invariant bids.size <= 3 and auction.are_apart(bids)
 
     // Each choice so far overlaps a bid, so any that's still free is further down the ranking.
     invariant every i in 0..at { not is_free(ranked[i].group, bids) }

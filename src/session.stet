@@ -2,8 +2,9 @@
 import ./auction { Bid, Fare }
 import ./commands { Command }
 import ./families
-import ./game { Game, Outcome }
+import ./game { Game }
 import ./island { Island }
+import ./outcomes { Outcome }
 import ./reports
 import ./rivals { Rival }
 import ./views

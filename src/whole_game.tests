@@ -2,9 +2,9 @@
 // The model asks the real rivals what they'd bid, but does so before the player has typed anything.
 import ./auction { Bid, Fare, Price }
 import ./families { Family }
-import ./game { Verdict }
 import ./island { Island }
 import ./keepers { Keeper }
+import ./outcomes { Verdict }
 import ./rivals
 import ./screens { Report }
 import ./session { Session }
