@@ -1,4 +1,5 @@
-// The state of a game, and the only ways to change it: placing a bid, dropping one, and flying.
+// The state of a game, what follows from it, and the only ways to change it: placing a bid,
+// dropping one, and flying.
 part proofs/game
 
 import ./auction { Bid, Fare, Price }
@@ -84,9 +85,6 @@ pub proof fn no_elephant_flies_twice(state: Game, name: Text) {
 }
 
 pub type Refusal =
-  | elephant_name(name: Text, letter: Char)
-  | no_families
-  | not_on_shore(Char)
   | too_heavy(tonnes: Int, limit: Int)
   | below_fare(tonnes: Int, fare: Price)
   | price_too_low
@@ -151,16 +149,9 @@ pub spec fn Game.waiting(self) -> [Family] {
   @island.stays.filter(stay => @is_waiting(stay)).map(stay => stay.family)
 }
 
-// The waiting families that have these letters.
-pub spec fn Game.named(self, letters: Str) -> [Family] {
-  @waiting().filter(family => letters.chars.remaining().has(family.letter))
-}
-
-// There's at least one letter, and each is a waiting family's.
-pub spec fn Game.is_a_group(self, letters: Str) -> Bool {
-  letters.chars.remaining().size > 0 and every letter in letters.chars.remaining() {
-    any family in @waiting() { family.letter == letter }
-  }
+// There's at least one family, each is waiting, and they're in the shore's order.
+pub spec fn Game.is_a_group(self, group: [Family]) -> Bool {
+  group.size > 0 and families.is_picked_from(group, @waiting())
 }
 
 // The families that can be bid on for the coming flight.
@@ -216,97 +207,31 @@ pub proof fn ahead_comes_true(before: Game, seen: Game, after: Game) {
   flown_are_gone(after.island.stays, seen, after, winners)
 }
 
-// One of the words is the name of a waiting elephant, in any case.
-pub spec fn Game.has_a_name(self, words: [Text]) -> Bool {
-  any word in words {
-    any family in @waiting() {
-      any elephant in family.elephants { elephant.name.equals_no_case_ascii(word) }
-    }
-  }
-}
-
-// The letters, in capitals, that the player means by a group's words. The name of an elephant on
-// the shore is refused, since its letters would be other families'.
-pub fn Game.read_letters(self, words: [Text]) -> Text {
-  claim fails == @has_a_name(words)
-
-  shore = @shore()
-  for word in words {
-    for family in shore {
-      for elephant in family.elephants {
-        if elephant.name.equals_no_case_ascii(word) {
-          fail Refusal.elephant_name(elephant.name, family.letter)
-        }
-      }
-    }
-  }
-
-  words.join("").upper_ascii()
-}
-
-// The families on the shore that have these letters, whatever order the letters are in.
-pub fn Game.group(self, letters: Str) -> List<Family> {
-  claim succeeds == @is_a_group(letters)
-  claim if succeeds { result == @named(letters) }
-  claim if succeeds { has_no_repeats(result) }
-  claim if succeeds {
-    every family in result {
-      every bid in @won { not bid.group.has(family) }
-    }
-  }
-
-  shore = @shore()
-  wanted = letters.char_list()
-  if wanted.is_empty() { fail Refusal.no_families }
-  for letter in wanted {
-    if not shore.any(family => family.letter == letter) { fail Refusal.not_on_shore(letter) }
-  }
-
-  shore.filter(family => wanted.has(family.letter))
-}
-
-// A group of waiting families is named by its own letters.
-pub proof fn letters_name_the_group(state: Game, group: [Family], letters: Str) {
-  require group.size > 0,
-    families.is_picked_from(group, state.waiting()),
-    families.are_distinct(state.waiting())
-  require letters.chars.remaining() == group.map(family => family.letter)
-  claim state.is_a_group(letters) and state.named(letters) == group
-
-  filter_same(
-    state.waiting(),
-    family => group.has(family),
-    family => letters.chars.remaining().has(family.letter),
-  )
-}
-
 // All of the bids, in order, but any that this keeper has made for this group.
 pub spec fn other_bids(bids: [Bid], keeper: Keeper, group: [Family]) -> [Bid] {
   bids.filter(bid => not (bid.keeper == keeper and bid.group == group))
 }
 
 // Adds an alternative to the keeper's bids. It replaces any bid of theirs on the same group.
-pub fn Game.place(edit self, keeper: Keeper, letters: Str, coins: Int) -> Bid {
+pub fn Game.place(edit self, keeper: Keeper, group: [Family], coins: Int) -> Bid {
   require not @is_over()
-  spec named = (old self).named(letters)
+  proved require @is_a_group(group)
 
   // Every legal bid is taken, and no other.
   claim succeeds
-    == ((old self).is_a_group(letters)
-      and families.weight(named) <= (old @island).lifts[old @flights_flown]
-      and auction.is_allowed(coins, named, old @fare)
+    == (families.weight(group) <= (old @island).lifts[old @flights_flown]
+      and auction.is_allowed(coins, group, old @fare)
       and coins <= starting_purse - spent(old @won, keeper))
 
   // It's the bid that was asked for, it comes last, and the others stay as they were.
   claim if succeeds {
-    result.keeper == keeper and result.group == named and result.price == coins
+    result.keeper == keeper and result.group == group and result.price == coins
   }
 
-  claim if succeeds { @bids == other_bids(old @bids, keeper, named) + [result] }
+  claim if succeeds { @bids == other_bids(old @bids, keeper, group) + [result] }
   claim @is_same_but_for_bids(old self)
   claim if fails { identical(self, old self) }
 
-  group = @group(letters)
   tonnes = families.tonnes(group)
   if tonnes > @limit() { fail Refusal.too_heavy(tonnes, @limit()) }
   least = auction.least_bid(group, @fare)
@@ -314,27 +239,24 @@ pub fn Game.place(edit self, keeper: Keeper, letters: Str, coins: Int) -> Bid {
   price = Price.of(coins) else fail Refusal.price_too_low
   if price > @purse(keeper) { fail Refusal.cannot_afford(@purse(keeper)) }
 
+  proof has_each_family_once(self, group)
   bid = Bid { keeper, group, price }
   @bids = @bids.filter(other => not other.is_same_request(bid)) + [bid]
   bid
 }
 
-pub fn Game.withdraw(edit self, keeper: Keeper, letters: Str) -> Bid {
-  spec named = (old self).named(letters)
-  claim succeeds
-    == ((old self).is_a_group(letters)
-      and any bid in old @bids { bid.keeper == keeper and bid.group == named })
+pub fn Game.withdraw(edit self, keeper: Keeper, group: [Family]) -> Bid {
+  claim succeeds == any bid in old @bids { bid.keeper == keeper and bid.group == group }
 
   // The bid that was named goes, and the others stay as they were.
   claim if succeeds {
-    (old @bids).has(result) and result.keeper == keeper and result.group == named
+    (old @bids).has(result) and result.keeper == keeper and result.group == group
   }
 
-  claim if succeeds { @bids == other_bids(old @bids, keeper, named) }
+  claim if succeeds { @bids == other_bids(old @bids, keeper, group) }
   claim @is_same_but_for_bids(old self)
   claim if fails { identical(self, old self) }
 
-  group = @group(letters)
   at = @bids.find_where(bid => bid.keeper == keeper and bid.group == group)
     else fail Refusal.no_such_bid
   @bids.remove(at)

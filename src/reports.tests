@@ -3,7 +3,7 @@ import ./screens { Report }
 
 fn played(bids: [(Keeper, Str, Int)]) -> (Game, Outcome) {
   var state = Game(small_island())
-  for (keeper, letters, price) in bids { _ = state.place(keeper, letters, price) }
+  for (keeper, letters, price) in bids { _ = game.bid_on(edit state, keeper, letters, price) }
   outcome = state.fly()
   (state, outcome)
 }
@@ -56,7 +56,7 @@ test "an upset names the winners and the top loser, and says how they won" (offe
   var state = Game(small_island())
   for at, (pick, extra) in offers {
     letters = groups[(Int(pick) + at) % 8]
-    _ = state.place(Keeper.all[at % 4], letters, 2 * letters.size - 1 + extra)
+    _ = game.bid_on(edit state, Keeper.all[at % 4], letters, 2 * letters.size - 1 + extra)
   }
 
   bids = copy state.bids

@@ -84,7 +84,7 @@ test "a rival's bids are legal, and never more than the group is worth" (
   (shore, camp) = shore_and_camp(state, in_camp)
   for rival in lineup {
     for bid in rival.bids(shore, state.limit(), min(Int(purse), game.starting_purse), camp, none) {
-      expect state.place(rival.keeper, families.letters(bid.group), bid.price) == bid
+      expect game.bid_on(edit state, rival.keeper, families.letters(bid.group), bid.price) == bid
       expect bid.price <= purse and bid.price < families.worth(bid.group, camp, rival.keeper)
     }
   }

@@ -2,8 +2,9 @@
 import ./auction { Bid, Fare }
 import ./commands { Command }
 import ./families
-import ./game { Game }
+import ./game { Game, Refusal }
 import ./island { Island }
+import ./naming { Misnaming }
 import ./outcomes { Outcome }
 import ./reports
 import ./rivals { Rival }
@@ -67,9 +68,7 @@ fn place_bids(edit state: Game, rival: Rival) {
   for at, bid in bids {
     invariant state.bids == old state.bids + bids[..at]
 
-    letters = families.letters(bid.group)
-    proof game.letters_name_the_group(state, bid.group, letters)
-    _ = state.place(bid.keeper, letters, bid.price) catch _ {
+    _ = state.place(bid.keeper, bid.group, bid.price) catch _ {
       prove false  // No rival's bid is ever refused.
       panic("rivals only make legal bids")
     }
@@ -144,21 +143,21 @@ fn Session.obey(edit self, command: Command) -> Text {
 
   // The name of an elephant on the shore is never read as letters.
   claim if command is :bid(words, _) | :drop(words) | :worth(words)
-      and (old @state).has_a_name(words) {
+      and naming.has_a_name(words, (old @state).waiting()) {
     fails and identical(self, old self)
   }
 
   match command {
     :bid(words, coins) => {
-      bid = @state.place(:you, @state.read_letters(words), coins)
+      bid = @state.place(:you, naming.read_group(words, @state.shore()), coins)
       views.own_bid(bid, @state.camp(:you))
     }
     :drop(words) => {
-      bid = @state.withdraw(:you, @state.read_letters(words))
+      bid = @state.withdraw(:you, naming.read_group(words, @state.shore()))
       "You take back your bid for {families.letters(bid.group)}.\n"
     }
     :worth(words) => {
-      group = @state.group(@state.read_letters(words))
+      group = naming.read_group(words, @state.shore())
       views.appraisal(group, @state.camp(:you), @state.limit())
     }
     :ideas => views.ideas(@state)
@@ -179,5 +178,10 @@ pub fn Session.respond(edit self, line: Str) -> Text {
   require not @is_over()
 
   command = commands.parse(line) catch mistake { return "{mistake.message}\n" }
-  @obey(command else return "") catch reason { views.refusal(reason) }
+  @obey(command else return "") catch failure {
+    match failure {
+      Misnaming(reason) => views.misnaming(reason)
+      Refusal(reason) => views.refusal(reason)
+    }
+  }
 }

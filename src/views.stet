@@ -5,6 +5,7 @@ import ./auction { Bid }
 import ./families { Family }
 import ./game { Game, Refusal }
 import ./keepers { Keeper }
+import ./naming { Misnaming }
 
 pub const story: Text = """
   The island is flooding, and a roc has come to carry off its elephants. You and
@@ -146,13 +147,18 @@ pub fn ahead(state: Game) -> Text {
     + shore(next)
 }
 
-pub fn refusal(reason: Refusal) -> Text {
+pub fn misnaming(reason: Misnaming) -> Text {
   match reason {
     :elephant_name(name, letter) =>
       "{name} is in family {letter}. Name families by their letters.\n"
     :no_families => "Name some families by their letters.\n"
     :not_on_shore(letter) if letter is 'A'..='Z' => "Family {letter} isn't on the shore.\n"
     :not_on_shore(_) => "Families are named by the letters A to Z.\n"
+  }
+}
+
+pub fn refusal(reason: Refusal) -> Text {
+  match reason {
     :too_heavy(tonnes, limit) =>
       "That group weighs {tonnes} tonnes, and the roc can only lift {limit}.\n"
     :below_fare(tonnes, fare) =>

@@ -85,3 +85,11 @@ proof fn flown_are_gone(stays: [Stay], seen: Game, after: Game, load: [Bid]) {
       == (seen.is_waiting(last) and every bid in load { not bid.group.has(last.family) })
   }
 }
+
+// No family is on the shore twice, so none is twice in a group that's picked from it.
+proof fn has_each_family_once(state: Game, group: [Family]) {
+  require state.is_a_group(group)
+  claim has_no_repeats(group)
+
+  prove has_no_repeats(state.shore())
+}
