@@ -112,13 +112,7 @@ fn head_count(load: [Bid]) -> Int {
 
 // The bids that could win together with this one, if weight were no object.
 fn companions(bid: Bid, bids: [Bid]) -> List<Bid> {
-  claim every other in result { bids.has(other) and can_both_win(bid, other) }
-  claim every other in bids {
-    if can_both_win(bid, other) { result.has(other) }
-  }
-
   claim result == bids.filter(other => can_both_win(bid, other))
-  claim result.size <= bids.size
 
   bids.filter(other => {
     other.keeper != bid.keeper and not bid.group.any(family => other.group.has(family))
@@ -206,6 +200,8 @@ pub fn would_win(bid: Bid, price: Price, bids: [Bid], limit: Size) -> Bool {
 pub fn least_winning_price(bid: Bid, bids: [Bid], limit: Size, fare: Fare?) -> Price {
   require bids.has(bid), bid.tonnes() <= limit
   claim is_needed_price(result, bid, bids, limit, fare)
+
+  // The same promise, in terms of the code that runs the auction and not of its rule.
   claim every price: Price {
     if would_win(bid, price, bids, limit) returns wins {
       (is_allowed(price, bid.group, fare) and wins) == (price >= result)

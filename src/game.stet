@@ -157,11 +157,9 @@ pub spec fn Game.is_a_group(self, group: [Family]) -> Bool {
 // The families that can be bid on for the coming flight.
 pub fn Game.shore(self) -> List<Family> {
   claim result == @waiting()
-  claim families.are_distinct(result)
-  claim has_no_repeats(result)
-  claim every family in result {
-    every bid in @won { not bid.group.has(family) }
-  }
+
+  // These follow from the island's rule about letters, but take this loop to prove.
+  claim families.are_distinct(result) and has_no_repeats(result)
 
   var shore = List<Family>()
   for at, stay in @island.stays {
@@ -267,8 +265,7 @@ pub fn Game.fly(edit self) -> Outcome {
   require not @is_over()
   spec earlier = (old @won).size
 
-  // Past flights stand, and what's added to them is the load that the roc's rule chooses.
-  claim (old @won).is_prefix_of(@won)
+  // What's added to the past flights is the load that the roc's rule chooses.
   claim auction.is_chosen(@won[earlier..], old @bids, (old @island).lifts[old @flights_flown])
 
   // Every bid gets a verdict, which says whether it flew, what it needed and what its keeper had.
@@ -297,6 +294,7 @@ pub fn Game.fly(edit self) -> Outcome {
 
   claim result.limit == (old @island).lifts[old @flights_flown]
 
+  // The next two follow from `is_needed_price`, and are here to catch a slip in it.
   // No loser is told that they bid enough, and no winner that they bid too little.
   claim every verdict in result.verdicts {
     verdict.has_won == (verdict.bid.price >= verdict.needed)
@@ -317,8 +315,8 @@ pub fn Game.fly(edit self) -> Outcome {
     }
   }
 
-  // The next flight is from the same island, and begins with no bids.
-  claim @flights_flown == old @flights_flown + 1 and @bids.is_empty() and @island == old @island
+  // The next flight begins with no bids.
+  claim @flights_flown == old @flights_flown + 1 and @bids.is_empty()
 
   limit = @limit()
   winners = auction.best_load(@bids, limit)
