@@ -5,6 +5,7 @@ import ./families { Family }
 import ./game { Game }
 import ./keepers { Keeper }
 import ./outcomes { Outcome, Verdict }
+import ./rivals { Rival }
 import ./views { coins, listed }
 
 // A picture of the load, with a letter for each tonne and a dot for each that's spare.
@@ -118,10 +119,16 @@ pub fn flight(outcome: Outcome) -> Text {
   "\n" + lift_off(outcome) + results(outcome) + upset(outcome) + reunions(outcome) + flood(outcome)
 }
 
-// How a rival has changed their mind, or nothing if they haven't.
-pub fn mood(keeper: Keeper, boldness_gained: Int) -> Text? {
-  if boldness_gained == 0 { return none }
-  "{keeper.title} grows {if boldness_gained > 0 { "bolder" } else { "thriftier" }}."
+// A line on how the rivals have changed their minds, or nothing if none has.
+pub fn moods(before: [Rival], after: [Rival]) -> Text {
+  var changes = List<Text>()
+  for at, rival in after {
+    gain = rival.boldness - before[at].boldness
+    if gain == 0 { continue }
+    changes.push("{rival.keeper.title} grows {if gain > 0 { "bolder" } else { "thriftier" }}.")
+  }
+
+  if changes.is_empty() { "" } else { "{changes.join(" ")}\n" }
 }
 
 // The camp's letters in order, with a space wherever neighbors aren't kin, as in "ABC I".

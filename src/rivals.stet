@@ -194,3 +194,10 @@ pub fn Rival.learn(edit self, verdicts: [Verdict]) {
     @boldness = (@boldness + enough).ceil_div(2)
   }
 }
+
+// Each rival learns from a flight's results.
+pub fn adjust(edit opponents: [Rival], verdicts: [Verdict]) {
+  claim opponents.map(rival => rival.keeper) == (old opponents).map(rival => rival.keeper)
+
+  for edit rival in opponents { rival.learn(verdicts) }
+}

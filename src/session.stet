@@ -23,16 +23,22 @@ pub type Session { state: Game, opponents: List<Rival>, has_quit: Bool = false }
     if @state.flights_flown == before.flights_flown {
       @opponents == old @opponents and @state.is_same_but_for_bids(before)
     } else {
-      @state.flights_flown == before.flights_flown + 1
-        and not before.is_over()
-        and before.won.is_prefix_of(@state.won)
-        and auction.is_chosen(
-          @state.won[before.won.size..],
-          before.bids + (old @opponents).flat_map(rival => bids_of(rival, before)),
-          before.limit(),
-        )
+      is_one_flight_on(@state, before, all_bids(before, old @opponents))
     }
   }
+
+// The bids of the coming auction: the player's, and then every rival's.
+spec fn all_bids(state: Game, opponents: [Rival]) -> [Bid] {
+  state.bids + opponents.flat_map(rival => bids_of(rival, state))
+}
+
+// Just one more flight has flown, and its load was the roc's choice of these bids.
+spec fn is_one_flight_on(after: Game, before: Game, bids: [Bid]) -> Bool {
+  after.flights_flown == before.flights_flown + 1
+    and not before.is_over()
+    and before.won.is_prefix_of(after.won)
+    and auction.is_chosen(after.won[before.won.size..], bids, before.limit())
+}
 
 pub fn Session.new(take setting: Island, fare: Fare? = none) -> Session {
   Session { state: Game(setting, fare), opponents: rivals.lineup }
@@ -61,7 +67,6 @@ pub proof fn bids_are_sealed(rival: Rival, a: Game, b: Game) {
 fn place_bids(edit state: Game, rival: Rival) {
   proved require not state.is_over(), every bid in state.bids { bid.keeper != rival.keeper }
   claim state.bids == old state.bids + bids_of(rival, old state)
-  claim every bid in state.bids { bid.keeper == rival.keeper or (old state.bids).has(bid) }
   claim state.is_same_but_for_bids(old state)
 
   bids = bids_of(rival, state)
@@ -79,12 +84,11 @@ fn place_bids(edit state: Game, rival: Rival) {
 fn Session.hold_auction(edit self) -> Outcome {
   require not @state.is_over()
   spec before = old @state
-  spec bids = before.bids + (old @opponents).flat_map(rival => bids_of(rival, before))
+  spec bids = all_bids(before, old @opponents)
 
-  // The auction has the player's bids, then every one of each rival's, and no others.
+  // The auction has all of those bids, and no others.
   claim result.verdicts.map(verdict => verdict.bid) == bids
-  claim before.won.is_prefix_of(@state.won)
-  claim auction.is_chosen(@state.won[before.won.size..], bids, before.limit())
+  claim is_one_flight_on(@state, before, bids)
 
   // What goes on to the report and to the rivals is each bid's true result and needed price, and
   // its keeper's purse and camp.
@@ -98,8 +102,7 @@ fn Session.hold_auction(edit self) -> Outcome {
   for at, rival in @opponents {
     invariant @state.is_same_but_for_bids(before)
     invariant every bid in @state.bids { Int(bid.keeper) <= at }
-    invariant @state.bids
-      == before.bids + @opponents[..at].flat_map(earlier => bids_of(earlier, before))
+    invariant @state.bids == all_bids(before, @opponents[..at])
 
     proof bids_are_sealed(rival, @state, before)
     place_bids(edit @state, rival)
@@ -109,30 +112,13 @@ fn Session.hold_auction(edit self) -> Outcome {
 }
 
 fn Session.fly(edit self) -> Text {
-  spec start = @state
-  spec bids = start.bids + @opponents.flat_map(rival => bids_of(rival, start))
   outcome = @hold_auction()
-  prove @state.flights_flown == start.flights_flown + 1
-  prove not start.is_over() and start.won.is_prefix_of(@state.won)
-  prove auction.is_chosen(@state.won[start.won.size..], bids, start.limit())
   report = reports.flight(outcome)
   if @state.is_over() { return report + reports.ending(@state) }
 
-  spec flown = @state
-  var moods = List<Text>()
-  for edit rival in @opponents {
-    // Learning changes neither the game nor whom a rival bids for.
-    invariant identical(@state, flown)
-    invariant @opponents.map(opponent => opponent.keeper) == [:zubaida, :hasan, :sinbad]
-
-    before = rival.boldness
-    rival.learn(outcome.verdicts)
-    if reports.mood(rival.keeper, rival.boldness - before) is some(mood) { moods.push(mood) }
-  }
-
-  prove identical(@state, flown)
-  prove auction.is_chosen(@state.won[start.won.size..], bids, start.limit())
-  report + (if moods.is_empty() { "" } else { "{moods.join(" ")}\n" }) + views.board(@state)
+  before = copy @opponents
+  rivals.adjust(edit @opponents, outcome.verdicts)
+  report + reports.moods(before, @opponents) + views.board(@state)
 }
 
 fn Session.obey(edit self, command: Command) -> Text {
