@@ -20,8 +20,12 @@ pub const lineup: List<Rival> = [
 
 const alternatives = 3
 
-fn Rival.price(self, group: [Family], camp: [Family], purse: Int) -> Int {
-  min(families.worth(group, camp, @keeper) * @boldness / 100, purse)
+// All that a rival knows when it bids. The purse and the camp are its own. A rival is never given
+// the game itself, which has the other keepers' sealed bids.
+pub data Situation { shore: List<Family>, limit: Int, purse: Int, camp: List<Family>, fare: Fare? }
+
+fn Rival.price(self, group: [Family], situation: Situation) -> Int {
+  min(families.worth(group, situation.camp, @keeper) * @boldness / 100, situation.purse)
 }
 
 spec fn added_worth(bid: Bid, camp: [Family]) -> Int {
@@ -56,43 +60,39 @@ fn comes_before(a: Choice, b: Choice) -> Bool {
 }
 
 // Returns none if the rival's price for the group is below its fare.
-fn Rival.choice(self, group: [Family], camp: [Family], purse: Int, fare: Fare?) -> Choice? {
-  price = @price(group, camp, purse)
-  if price < auction.least_bid(group, fare) { return none }
+fn Rival.choice(self, group: [Family], situation: Situation) -> Choice? {
+  price = @price(group, situation)
+  if price < auction.least_bid(group, situation.fare) { return none }
   bid = Bid { keeper: @keeper, group, price }
-  Choice { bid, tonnes: bid.tonnes(), worth: families.worth(group, camp, @keeper) }
+  Choice { bid, tonnes: bid.tonnes(), worth: families.worth(group, situation.camp, @keeper) }
 }
 
 // The bids that the rival could make on these groups, from its first choice to its last.
-fn Rival.ranked(
-  self,
-  groups: [List<Family>],
-  camp: [Family],
-  purse: Int,
-  fare: Fare?,
-) -> List<Bid> {
+fn Rival.ranked(self, groups: [List<Family>], situation: Situation) -> List<Bid> {
   claim every bid in result {
     bid.keeper == @keeper
       and groups.has(bid.group)
-      and bid.price == @price(bid.group, camp, purse)
-      and auction.is_allowed(bid.price, bid.group, fare)
+      and bid.price == @price(bid.group, situation)
+      and auction.is_allowed(bid.price, bid.group, situation.fare)
   }
 
   claim every group in groups {
-    price = @price(group, camp, purse)
-    if auction.is_allowed(price, group, fare) { result.has(Bid { keeper: @keeper, group, price }) }
+    price = @price(group, situation)
+    if auction.is_allowed(price, group, situation.fare) {
+      result.has(Bid { keeper: @keeper, group, price })
+    }
   }
 
   claim every j in 0..result.size {
-    every i in 0..j { is_no_better(result[j], result[i], camp) }
+    every i in 0..j { is_no_better(result[j], result[i], situation.camp) }
   }
 
-  var choices = groups.filter_map(group => @choice(group, camp, purse, fare))
+  var choices = groups.filter_map(group => @choice(group, situation))
 
   // A group that has a price is worth something.
   prove every choice in choices {
     choice.worth >= 1
-      and choice.worth == added_worth(choice.bid, camp)
+      and choice.worth == added_worth(choice.bid, situation.camp)
       and choice.tonnes == auction.weight(choice.bid)
   }
 
@@ -105,47 +105,40 @@ fn Rival.ranked(
 // Bids on the groups that the rival would pay most for, and of those, the ones that are worth most
 // to it for each tonne. They don't overlap, so that one may fit beside whatever else wins. A group
 // whose price would be below its fare is passed over.
-// A rival is never given the game itself, which has the other keepers' sealed bids.
-pub fn Rival.bids(
-  self,
-  shore: [Family],
-  limit: Int,
-  purse: Int,
-  camp: [Family],
-  fare: Fare?,
-) -> List<Bid> {
+pub fn Rival.bids(self, situation: Situation) -> List<Bid> {
   claim result.size <= 3
   claim every bid in result {
-    bid.keeper == @keeper and bid.group.size > 0 and bid.price <= purse
+    bid.keeper == @keeper and bid.group.size > 0 and bid.price <= situation.purse
   }
 
   // No price is below the fare, or was raised to meet it.
   claim every bid in result {
-    auction.is_allowed(bid.price, bid.group, fare) and bid.price == @price(bid.group, camp, purse)
+    auction.is_allowed(bid.price, bid.group, situation.fare)
+      and bid.price == @price(bid.group, situation)
   }
 
-  claim if limit >= 0 {
-    every bid in result { auction.weight(bid) <= limit }
+  claim if situation.limit >= 0 {
+    every bid in result { auction.weight(bid) <= situation.limit }
   }
 
-  claim if families.are_distinct(shore) {
-    every bid in result { families.is_picked_from(bid.group, shore) }
+  claim if families.are_distinct(situation.shore) {
+    every bid in result { families.is_picked_from(bid.group, situation.shore) }
   }
 
   claim auction.are_apart(result)
 
   // No group that it could have bid on instead has a higher price, or is a better buy at that one.
   claim every at, bid in result {
-    every group in families.liftable_groups(shore, limit * @appetite / 100) {
-      price = @price(group, camp, purse)
-      if auction.is_allowed(price, group, fare) and is_free(group, result[..at]) {
-        is_no_better(Bid { keeper: @keeper, group, price }, bid, camp)
+    every group in families.liftable_groups(situation.shore, situation.limit * @appetite / 100) {
+      price = @price(group, situation)
+      if auction.is_allowed(price, group, situation.fare) and is_free(group, result[..at]) {
+        is_no_better(Bid { keeper: @keeper, group, price }, bid, situation.camp)
       }
     }
   }
 
-  groups = families.liftable_groups(shore, limit * @appetite / 100)
-  ranked = @ranked(groups, camp, purse, fare)
+  groups = families.liftable_groups(situation.shore, situation.limit * @appetite / 100)
+  ranked = @ranked(groups, situation)
   var bids = List<Bid>()
   for at, choice in ranked {
     // The two tests below keep the bids few and apart.
@@ -155,7 +148,7 @@ pub fn Rival.bids(
     invariant every i in 0..at { not is_free(ranked[i].group, bids) }
     invariant every k, bid in bids {
       every other in ranked {
-        if is_free(other.group, bids[..k]) { is_no_better(other, bid, camp) }
+        if is_free(other.group, bids[..k]) { is_no_better(other, bid, situation.camp) }
       }
     }
 

@@ -3,7 +3,7 @@ import ./island { Island }
 import ./samples { family, small_island }
 
 fn offers(rival: Rival, limit: Int, purse: Int, camp: [Family] = [], fare: Fare? = none) -> Text {
-  bids = rival.bids(Game(small_island()).shore(), limit, purse, camp, fare)
+  bids = rival.bids(Situation { shore: Game(small_island()).shore(), limit, purse, camp, fare })
   bids.map(bid => "{families.letters(bid.group)} {bid.price}").join(", ")
 }
 
@@ -34,9 +34,10 @@ test "a rival passes over a group whose price is below its fare, and goes on to 
 test "a group that's passed over isn't one of the three bids, and leaves its families free" {
   shore = [family('A', 2, 2), family('B', 2, 16), family('C', 3, 24), family('D', 3, 24)]
   rival = Rival { keeper: :hasan, appetite: 100, boldness: 50 }
-  expect rival.bids(shore, 4, 100, [], none).map(bid => families.letters(bid.group))
-    == ["C", "D", "AB"]
-  expect rival.bids(shore, 4, 100, [], 4).map(bid => families.letters(bid.group)) == ["C", "D", "B"]
+  free = Situation { shore, limit: 4, purse: 100, camp: [], fare: none }
+  expect rival.bids(free).map(bid => families.letters(bid.group)) == ["C", "D", "AB"]
+  expect rival.bids(Situation { ..free, fare: 4 }).map(bid => families.letters(bid.group))
+    == ["C", "D", "B"]
 }
 
 fn verdict(keeper: Keeper, has_won: Bool, needed: auction.Price) -> Verdict {
@@ -69,10 +70,11 @@ test "a rival adjusts by what the group was worth with the camp that it had" {
   expect boldness_after([Verdict { ..verdict(:hasan, true, 58), camp }]) == 45
 }
 
-// Some families are taken off the first shore, to be a rival's camp.
-fn shore_and_camp(state: Game, in_camp: [Bool; 6]) -> (List<Family>, List<Family>) {
+// The first flight, with no fare. Some families are taken off its shore, to be a rival's camp.
+fn first_flight(state: Game, in_camp: [Bool; 6], purse: Int) -> Situation {
   camp = state.shore().filter(member => in_camp[Int(member.letter) - Int('A')])
-  (state.shore().filter(member => not camp.has(member)), camp)
+  shore = state.shore().filter(member => not camp.has(member))
+  Situation { shore, limit: state.limit(), purse, camp, fare: none }
 }
 
 test "a rival's bids are legal, and never more than the group is worth" (
@@ -81,11 +83,12 @@ test "a rival's bids are legal, and never more than the group is worth" (
   in_camp: [Bool; 6],
 ) {
   var state = Game(Island(seed))
-  (shore, camp) = shore_and_camp(state, in_camp)
+  situation = first_flight(state, in_camp, min(Int(purse), game.starting_purse))
   for rival in lineup {
-    for bid in rival.bids(shore, state.limit(), min(Int(purse), game.starting_purse), camp, none) {
+    for bid in rival.bids(situation) {
       expect game.bid_on(edit state, rival.keeper, families.letters(bid.group), bid.price) == bid
-      expect bid.price <= purse and bid.price < families.worth(bid.group, camp, rival.keeper)
+      expect bid.price <= purse
+      expect bid.price < families.worth(bid.group, situation.camp, rival.keeper)
     }
   }
 }
@@ -97,19 +100,19 @@ test "a rival with coins does bid, at 30% to 90% of the worth, or else the whole
   in_camp: [Bool; 6],
 ) {
   state = Game(Island(seed))
-  (shore, camp) = shore_and_camp(state, in_camp)
+  situation = first_flight(state, in_camp, purse)
   rival = Rival { ..lineup[each(0..3)], boldness }
-  bids = rival.bids(shore, state.limit(), purse, camp, none)
+  bids = rival.bids(situation)
   for bid in bids {
-    worth = families.worth(bid.group, camp, rival.keeper)
+    worth = families.worth(bid.group, situation.camp, rival.keeper)
     expect bid.price <= worth * 90 / 100 and (bid.price >= worth * 30 / 100 or bid.price == purse)
     expect 100 * bid.tonnes() <= state.limit() * rival.appetite
   }
 
   // A rival stops short of three bids only when nothing that they want is left.
-  is_left = shore.any(member => {
+  is_left = situation.shore.any(member => {
     100 * member.tonnes() <= state.limit() * rival.appetite
-      and families.worth([member], camp, rival.keeper) * boldness >= 100
+      and families.worth([member], situation.camp, rival.keeper) * boldness >= 100
       and not bids.any(bid => bid.group.has(member))
   })
 
@@ -117,13 +120,10 @@ test "a rival with coins does bid, at 30% to 90% of the worth, or else the whole
 }
 
 // The bids that NOTES.md asks for, when the roc can lift 12 tonnes.
-fn best_choices(
-  rival: Rival,
-  shore: [Family],
-  purse: Int,
-  camp: [Family],
-  fare: Fare?,
-) -> List<Bid> {
+fn best_choices(rival: Rival, situation: Situation) -> List<Bid> {
+  Situation { shore, limit, purse, camp, fare } = situation
+  expect limit == 12
+
   // Counting in binary gives every group, in the order that settles the last ties.
   var choices = List<Bid>()
   for bits in 1..(1 << shore.size) {
@@ -162,10 +162,10 @@ test "each bid is the rival's best choice of those that meet any fare and don't 
   in_camp: [Bool; 6],
   rate: Fare,
 ) {
-  (shore, camp) = shore_and_camp(Game(Island(seed)), in_camp)
   rival = Rival { ..lineup[each(0..3)], boldness }
   fare: Fare? = if each(true, false) { rate } else { none }
-  expect rival.bids(shore, 12, purse, camp, fare) == best_choices(rival, shore, purse, camp, fare)
+  situation = Situation { ..first_flight(Game(Island(seed)), in_camp, purse), limit: 12, fare }
+  expect rival.bids(situation) == best_choices(rival, situation)
 }
 
 type Few = Int where 1 <= it <= 4
@@ -184,7 +184,8 @@ test "each bid is the rival's best choice among families so alike that ties are 
   }
 
   rival = Rival { ..lineup[each(0..3)], boldness }
-  expect rival.bids(shore, 12, purse, camp, none) == best_choices(rival, shore, purse, camp, none)
+  situation = Situation { shore, limit: 12, purse, camp, fare: none }
+  expect rival.bids(situation) == best_choices(rival, situation)
 }
 
 test "a rival doesn't look at what a family is worth to the player" (
@@ -192,14 +193,12 @@ test "a rival doesn't look at what a family is worth to the player" (
   worth: u8,
   in_camp: [Bool; 6],
 ) {
-  (shore, camp) = shore_and_camp(Game(Island(seed)), in_camp)
-  var changed = copy shore, changed_camp = copy camp
-  for edit member in changed { member.worths[Int(Keeper.you)] = worth }
-  for edit member in changed_camp { member.worths[Int(Keeper.you)] = worth }
+  situation = Situation { ..first_flight(Game(Island(seed)), in_camp, 100), limit: 10 }
+  var changed = copy situation
+  for edit member in changed.shore { member.worths[Int(Keeper.you)] = worth }
+  for edit member in changed.camp { member.worths[Int(Keeper.you)] = worth }
   for rival in lineup {
-    expect rival.bids(shore, 10, 100, camp, none)
-        .map(bid => (families.letters(bid.group), bid.price))
-      == rival.bids(changed, 10, 100, changed_camp, none)
-        .map(bid => (families.letters(bid.group), bid.price))
+    expect rival.bids(situation).map(bid => (families.letters(bid.group), bid.price))
+      == rival.bids(changed).map(bid => (families.letters(bid.group), bid.price))
   }
 }

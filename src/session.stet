@@ -7,7 +7,7 @@ import ./island { Island }
 import ./naming { Misnaming }
 import ./outcomes { Outcome }
 import ./reports
-import ./rivals { Rival }
+import ./rivals { Rival, Situation }
 import ./views
 
 pub type Session { state: Game, opponents: List<Rival>, has_quit: Bool = false }
@@ -49,13 +49,13 @@ pub fn Session.is_over(self) -> Bool { @has_quit or @state.is_over() }
 pub fn Session.opening(self) -> Text { "{views.story}\n" + views.help + views.board(@state) }
 
 fn bids_of(rival: Rival, state: Game) -> List<Bid> {
-  rival.bids(
-    state.shore(),
-    state.limit(),
-    state.purse(rival.keeper),
-    state.camp(rival.keeper),
-    state.fare,
-  )
+  rival.bids(Situation {
+    shore: state.shore(),
+    limit: state.limit(),
+    purse: state.purse(rival.keeper),
+    camp: state.camp(rival.keeper),
+    fare: state.fare,
+  })
 }
 
 // Bids are sealed: a rival's are the same whatever anyone else has bid for this flight.

@@ -383,7 +383,8 @@ fn check_game(seed: Int, fare: Fare?, flights: [Moves; 6]) {
     if at > 0 { check_ahead(preview, screen, at + 1, limit, flown) }
 
     theirs = opponents.flat_map(rival => {
-      rival.bids(shore, limit, purses[Int(rival.keeper)], camps[Int(rival.keeper)], fare)
+      (purse, camp) = (purses[Int(rival.keeper)], camps[Int(rival.keeper)])
+      rival.bids(rivals.Situation { shore, limit, purse, camp, fare })
     })
 
     var mine = List<Bid>()
