@@ -90,6 +90,12 @@ pub fn Bid.tonnes(self) -> Int {
   families.tonnes(@group)
 }
 
+pub fn Bid.overlaps(self, other: Bid) -> Bool {
+  claim result == share_a_family(self, other)
+
+  @group.any(family => other.group.has(family))
+}
+
 // The least that anyone may bid for the group.
 pub fn least_bid(group: [Family], fare: Fare?) -> Price {
   claim every coins: Int { is_allowed(coins, group, fare) == (coins >= result) }
@@ -114,9 +120,7 @@ fn head_count(load: [Bid]) -> Int {
 fn companions(bid: Bid, bids: [Bid]) -> List<Bid> {
   claim result == bids.filter(other => can_both_win(bid, other))
 
-  bids.filter(other => {
-    other.keeper != bid.keeper and not bid.group.any(family => other.group.has(family))
-  })
+  bids.filter(other => other.keeper != bid.keeper and not bid.overlaps(other))
 }
 
 // Returns the winning bids. Of loads that pay the same, the one with more elephants wins, and then

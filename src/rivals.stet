@@ -1,11 +1,16 @@
 // The computer's keepers: what they bid, and how they adjust to each flight's results.
+part proofs/rivals
+
 import ./auction { Bid, Fare }
 import ./families { Family }
 import ./keepers { Keeper }
 import ./outcomes { Verdict }
 
+const least_boldness = 30
+const most_boldness = 90
+
 // A rival's price for a group, as a percentage of what the group is worth to them.
-pub type Boldness = Int where 30 <= it <= 90
+pub type Boldness = Int where least_boldness <= it <= most_boldness
 
 // The heaviest group that a rival bids on, as a percentage of the roc's limit.
 pub type Appetite = Int where 0 <= it <= 100
@@ -140,11 +145,11 @@ pub fn Rival.bids(self, situation: Situation) -> List<Bid> {
   groups = families.liftable_groups(situation.shore, situation.limit * @appetite / 100)
   ranked = @ranked(groups, situation)
   var bids = List<Bid>()
-  for at, choice in ranked {
+  for at, candidate in ranked {
     // The two tests below keep the bids few and apart.
     invariant bids.size <= 3 and auction.are_apart(bids)
 
-    // Each choice so far overlaps a bid, so any that's still free is further down the ranking.
+    // Each candidate so far overlaps a bid, so any that's still free is further down the ranking.
     invariant every i in 0..at { not is_free(ranked[i].group, bids) }
     invariant every k, bid in bids {
       every other in ranked {
@@ -153,9 +158,9 @@ pub fn Rival.bids(self, situation: Situation) -> List<Bid> {
     }
 
     if bids.size == alternatives { break }
-    if bids.any(bid => bid.group.any(family => choice.group.has(family))) { continue }
-    prove choice.group.has(choice.group[0])
-    bids.push(choice)
+    if bids.any(bid => bid.overlaps(candidate)) { continue }
+    proof is_taken_once_bid_on(candidate, bids)
+    bids.push(candidate)
   }
 
   bids
@@ -180,10 +185,10 @@ pub fn Rival.learn(edit self, verdicts: [Verdict]) {
   own = verdicts.filter(verdict => verdict.bid.keeper == @keeper)
   if own.first_where(verdict => verdict.has_won) is some(win) {
     if win.bid.price <= win.needed { return }
-    enough = needed_percent(win).clamp(30, @boldness)
+    enough = needed_percent(win).clamp(least_boldness, @boldness)
     @boldness = (@boldness + enough) / 2
   } else if own.map(needed_percent).min() is some(nearest) {
-    enough = nearest.clamp(@boldness, 90)
+    enough = nearest.clamp(@boldness, most_boldness)
     @boldness = (@boldness + enough).ceil_div(2)
   }
 }
