@@ -1,11 +1,11 @@
-// Plays whole games a line at a time, and checks what's printed against a model of NOTES.md.
+// Plays whole games a line at a time, and checks what's printed against a model of the rules.
 // The model asks the real rivals what they'd bid, but does so before the player has typed anything.
 import ./auction { Bid, Fare, Price }
 import ./families { Family }
 import ./island { Island }
 import ./keepers { Keeper }
 import ./outcomes { Verdict }
-import ./rivals
+import ./rivals { Rival, Situation }
 import ./screens { Report }
 import ./session { Session }
 
@@ -15,10 +15,6 @@ fn weight_of(group: [Family]) -> Int {
   group.flat_map(family => family.elephants).sum(elephant => elephant.tonnes)
 }
 
-fn least_for(group: [Family], fare: Fare?) -> Int {
-  if fare is some(rate) { rate * weight_of(group) } else { 1 }
-}
-
 fn reward_of(camp: [Family], keeper: Keeper) -> Int {
   camp.sum(family => {
     kin = if family.clan is none { 0 } else { camp.count(other => other.clan == family.clan) - 1 }
@@ -26,12 +22,75 @@ fn reward_of(camp: [Family], keeper: Keeper) -> Int {
   })
 }
 
-// Each keeper's camp, in the order of its letters.
-type Camps = [List<Family>; 4]
+// What the model knows of a keeper. The reward is added up a win at a time, from the worths when
+// the bids were made, and the camp is in the order of its letters.
+data Account { purse: Int = 150, reward: Int = 0, heads: Int = 0, camp: List<Family> = [] }
 
-fn worth_of(group: [Family], keeper: Keeper, camps: Camps) -> Int {
-  camp = camps[Int(keeper)]
-  reward_of(group + camp, keeper) - reward_of(camp, keeper)
+// The game as the rules say it should be.
+data Model {
+  setting: Island,
+  fare: Fare?,
+  opponents: List<Rival>,
+  accounts: List<Account>,  // In the keepers' order.
+  flight: Int = 1,
+  flown: Set<Char> = Set(),
+  mine: List<Bid> = [],    // The player's bids for the coming flight.
+  theirs: List<Bid> = [],  // The rivals'.
+}
+
+fn Model.new(seed: Int, fare: Fare?) -> Model {
+  Model {
+    setting: Island(seed),
+    fare,
+    opponents: rivals.lineup,
+    accounts: List.filled(4, Account {}),
+  }
+}
+
+fn Model.limit(self) -> Int { @setting.lifts[@flight - 1] }
+
+fn Model.purse(self, keeper: Keeper) -> Int { @accounts[Int(keeper)].purse }
+
+fn Model.camp(self, keeper: Keeper) -> [Family] { @accounts[Int(keeper)].camp }
+
+// The families that would be waiting for that flight, if no more flew before it.
+fn Model.shore_on(self, flight: Int) -> List<Family> {
+  due = @setting.stays.filter(stay => stay.first_flight <= flight <= stay.last_flight)
+  due.map(stay => stay.family).filter(family => not @flown.has(family.letter))
+}
+
+fn Model.shore(self) -> List<Family> { @shore_on(@flight) }
+
+fn Model.least_for(self, group: [Family]) -> Int {
+  if @fare is some(rate) { rate * weight_of(group) } else { 1 }
+}
+
+fn Model.worth_of(self, group: [Family], keeper: Keeper) -> Int {
+  reward_of(group + @camp(keeper), keeper) - reward_of(@camp(keeper), keeper)
+}
+
+fn Model.ask_rivals(edit self) {
+  @theirs = @opponents.flat_map(rival => {
+    (purse, camp) = (@purse(rival.keeper), @camp(rival.keeper))
+    rival.bids(Situation { shore: @shore(), limit: @limit(), purse, camp, fare: @fare })
+  })
+}
+
+// The winners pay and get their groups, and the game moves on.
+fn Model.fly(edit self, winners: [Bid]) {
+  for bid in winners {
+    worth = @worth_of(bid.group, bid.keeper)
+    edit account = @accounts[Int(bid.keeper)]
+    account.purse -= bid.price
+    account.reward += worth
+    account.heads += bid.group.sum(family => family.elephants.size)
+    account.camp.extend(bid.group)
+    account.camp.sort_by(family => family.letter)
+    for family in bid.group { @flown.add(family.letter) }
+  }
+
+  @mine.clear()
+  @flight += 1
 }
 
 // `taken` has a flag for each bid, so of two such lists, the greater has the earlier bid.
@@ -77,16 +136,10 @@ fn winners_at(prices: [Int], loads: [Load]) -> List<Bool> {
   best.taken
 }
 
-// Checks a flight's table, and returns its rows. The purses and camps are from before the flight.
-fn checked_rows(
-  report: Str,
-  bids: [Bid],
-  limit: Int,
-  fare: Fare?,
-  purses: [Int],
-  camps: Camps,
-) -> List<Verdict> {
-  loads = every_load(bids, limit)
+// Checks the table of the flight that the model is about to fly, and returns its rows.
+fn Model.checked_rows(self, report: Str) -> List<Verdict> {
+  bids = @mine + @theirs
+  loads = every_load(bids, @limit())
   prices = bids.map(bid => Int(bid.price))
   has_won = winners_at(prices, loads)
   places = List.filled_by(bids.size, at => at)
@@ -112,7 +165,7 @@ fn checked_rows(
       else => panic("not a remark")
     }
 
-    least = least_for(bid.group, fare)
+    least = @least_for(bid.group)
     expect bid.price >= least and needed >= least
     for price in max(needed - 1, least)..=needed {
       var changed = copy prices
@@ -120,27 +173,16 @@ fn checked_rows(
       expect winners_at(changed, loads)[at] == (price == needed)
     }
 
-    purse = purses[Int(bid.keeper)]
+    purse = @purse(bid.keeper)
     remark = if has_won[at] {
       if needed == bid.price { "just enough" } else { "{needed} was enough" }
     } else {
       if needed <= purse { "needed {needed}" } else { "needed {needed}, but had {purse}" }
     }
 
-    worth = if bid.keeper == :you {
-      " (worth {worth_of(bid.group, :you, camps)} to you)"
-    } else {
-      ""
-    }
-
+    worth = if bid.keeper == :you { " (worth {@worth_of(bid.group, :you)} to you)" } else { "" }
     expect words[5..].join(" ") == remark + worth
-    verdicts.push(Verdict {
-      bid,
-      has_won: has_won[at],
-      needed,
-      purse,
-      camp: camps[Int(bid.keeper)],
-    })
+    verdicts.push(Verdict { bid, has_won: has_won[at], needed, purse, camp: @camp(bid.keeper) })
   }
 
   verdicts
@@ -182,24 +224,25 @@ fn leads_its_clan(group: [Family], family: Family) -> Bool {
 }
 
 // Checks the worths in the shore's table, and the lines between it and the purses.
-fn check_kin(screen: Str, shore: [Family], camps: Camps) {
+fn Model.check_kin(self, screen: Str) {
+  shore = @shore()
   lines = screen.lines()
   heading = lines.find_where(line => line.starts_with("   Family ")) else panic("no table")
   var kin_lines = List<Text>()
   for at, family in shore {
     own = family.worths[0]
-    extra = if clan_in(camps[0], family) == "" {
+    extra = if clan_in(@camp(:you), family) == "" {
       ""
     } else {
-      "+{worth_of([family], :you, camps) - own}"
+      "+{@worth_of([family], :you) - own}"
     }
 
     clan = family.clan else "-"
     expect lines[heading + 1 + at].contains("  {own}{extra}  {clan}")
 
     holders = Keeper.all
-      .filter(keeper => clan_in(camps[Int(keeper)], family) != "")
-      .map(keeper => "{keeper.title} {clan_in(camps[Int(keeper)], family)}")
+      .filter(keeper => clan_in(@camp(keeper), family) != "")
+      .map(keeper => "{keeper.title} {clan_in(@camp(keeper), family)}")
     if leads_its_clan(shore, family) and holders.size > 0 {
       kin_lines.push("{clan} kin in camp: {holders.join(", ")}")
     }
@@ -210,8 +253,8 @@ fn check_kin(screen: Str, shore: [Family], camps: Camps) {
 }
 
 // Checks the lines that follow the purses, on a board that has no bids.
-fn check_fare(screen: Str, fare: Fare?) {
-  fare_line = match fare {
+fn Model.check_fare(self, screen: Str) {
+  fare_line = match @fare {
     none => ""
     some(1) => "The roc's fare is 1 coin a tonne.\n"
     some(rate) => "The roc's fare is {rate} coins a tonne.\n"
@@ -219,16 +262,16 @@ fn check_fare(screen: Str, fare: Fare?) {
 
   from_purses = screen.cut_text("\nPurses: ").1 else panic("no purses")
   expect from_purses.cut('\n').1 == "{fare_line}Place your bids, and then type fly.\n"
-  expect screen.count("fare") == Int(fare is not none)
+  expect screen.count("fare") == Int(@fare is not none)
 }
 
 // The reunions come straight after the rows and any "Together" line, and nowhere else.
-fn check_reunions(report: Str, rows: [Verdict], camps: Camps) {
+fn Model.check_reunions(self, report: Str, rows: [Verdict]) {
   var expected = List<Text>()
   for bid in rows.filter(row => row.has_won).map(row => row.bid) {
     owner = ["your", "Zubaida's", "Hasan's", "Sinbad's"][Int(bid.keeper)]
     for family in bid.group {
-      kin = clan_in(camps[Int(bid.keeper)], family)
+      kin = clan_in(@camp(bid.keeper), family)
       if family.clan is some(clan) and kin != "" and leads_its_clan(bid.group, family) {
         expected.push("Reunion in {owner} camp: {clan_in(bid.group, family)} with {kin} ({clan}).")
       }
@@ -252,25 +295,56 @@ fn shore_rows(screen: Str) -> List<Text> {
   })
 }
 
-// What `ahead` showed comes true on the board that follows the flight.
-fn check_ahead(preview: Str, board: Str, flight: Int, limit: Int, flown: Set<Char>) {
-  expect preview.starts_with("Flight {flight} will lift {limit} tonnes. ")
-  expect shore_rows(preview).filter(row => not flown.has(Char(row[0]))) == shore_rows(board)
+fn letters_shown(screen: Str) -> Text { shore_rows(screen).map(row => row[..1]).join("") }
+
+// Checks a board that has no bids.
+fn Model.check_board(self, screen: Str) {
+  expect screen.contains("=== Flight {@flight} of 6: the roc can lift {@limit()} tonnes ===")
+  expect letters_shown(screen) == name_of(@shore())
+  expect screen.contains(
+    "Purses: You {@purse(:you)}, Zubaida {@purse(:zubaida)}, Hasan {@purse(:hasan)}, Sinbad {@purse(:sinbad)}\n"
+  )
+
+  @check_kin(screen)
+  @check_fare(screen)
 }
 
-// Each reward has been added up a win at a time, from the worths when the bids were made.
-fn check_standings(screen: Str, heads: [Int], rewards: [Int], purses: [Int], camps: Camps) {
+fn Model.check_ahead(self, preview: Str) {
+  expect (preview == "This is the last flight.\n") == (@flight == 6)
+  expect letters_shown(preview) == name_of(@shore_on(@flight + 1))
+}
+
+// What `ahead` showed before a flight has come true on the board that follows it.
+fn Model.check_came_true(self, preview: Str, board: Str) {
+  expect preview.starts_with("Flight {@flight} will lift {@limit()} tonnes. ")
+  expect shore_rows(preview).filter(row => not @flown.has(Char(row[0]))) == shore_rows(board)
+}
+
+fn Model.check_standings(self, screen: Str) {
   rows = screen.lines().map(line => line.words().list().join(" "))
-  for at, keeper in Keeper.all {
-    camp = camps[at]
-    expect rewards[at] == reward_of(camp, keeper)
+  for keeper in Keeper.all {
+    Account { purse, reward, heads, camp } = @accounts[Int(keeper)]
+    expect reward == reward_of(camp, keeper)
     parts = camp
       .filter(family => family.clan is none or leads_its_clan(camp, family))
       .map(family => if family.clan is none { name_of([family]) } else { clan_in(camp, family) })
     letters = if camp.is_empty() { "-" } else { parts.join(" ") }
-    expect rows.has(
-      "{keeper.title} {heads[at]} {rewards[at]} {purses[at]} {rewards[at] + purses[at]} {letters}"
-    )
+    expect rows.has("{keeper.title} {heads} {reward} {purse} {reward + purse} {letters}")
+  }
+}
+
+// A rival who paid just enough, or made no bid, stays as it was. The others learn as real ones do.
+fn Model.adjust_rivals(edit self, report: Str, rows: [Verdict]) {
+  for edit rival in @opponents {
+    paid_just_enough = rows.any(row => {
+      row.bid.keeper == rival.keeper and row.has_won and row.bid.price == row.needed
+    })
+
+    if paid_just_enough or @theirs.all(bid => bid.keeper != rival.keeper) {
+      expect not report.contains("{rival.keeper.title} grows")
+    } else {
+      rival.learn(rows)
+    }
   }
 }
 
@@ -289,146 +363,115 @@ type Move =
 
 type Moves = List<Move> where it.size <= 6
 
+// What a move comes to, with this shore and these bids.
+type Action = bid(group: List<Family>, coins: Int) | drop(group: List<Family>) | ideas
+
 fn picked_from(shore: [Family], picks: Picks) -> List<Family> {
   picked = picks.map(pick => shore[Int(pick) % shore.size].letter)
   shore.filter(family => picked.has(family.letter))
 }
 
-// Types the move, and keeps `mine` as the player's bids should then be.
-fn make_move(
-  edit sitting: Session,
-  edit mine: List<Bid>,
-  move: Move,
-  shore: [Family],
-  theirs: [Bid],
-  limit: Int,
-  fare: Fare?,
-  purse: Int,
-  camps: Camps,
-) {
-  (group, coins) = match move {
-    :bid(picks, offered) => (picked_from(shore, picks), Int(offered))
+fn Model.action_for(self, move: Move) -> Action {
+  match move {
+    :bid(picks, coins) => :bid(picked_from(@shore(), picks), coins)
     :near_fare(picks, margin) => {
-      picked = picked_from(shore, picks)
-      (picked, least_for(picked, fare) + margin)
+      group = picked_from(@shore(), picks)
+      :bid(group, @least_for(group) + margin)
     }
-    :match_rival(pick) if not theirs.is_empty() => {
-      bid = theirs[Int(pick) % theirs.size]
-      (copy bid.group, Int(bid.price))
+    :match_rival(pick) if not @theirs.is_empty() => {
+      bid = @theirs[Int(pick) % @theirs.size]
+      :bid(bid.group, bid.price)
     }
-    :raise(pick) if not mine.is_empty() => {
-      bid = mine[Int(pick) % mine.size]
-      (copy bid.group, bid.price + 1)
+    :raise(pick) if not @mine.is_empty() => {
+      bid = @mine[Int(pick) % @mine.size]
+      :bid(bid.group, bid.price + 1)
     }
-    :drop(pick) if not mine.is_empty() => {
-      name = name_of(mine.remove(Int(pick) % mine.size).group)
-      expect sitting.respond("drop {name}") == "You take back your bid for {name}.\n"
-      return
-    }
-    else => {
-      expect sitting.respond("ideas").starts_with("Group")
-      return
-    }
-  }
-
-  // The letters are typed backward. If that spells a name, it's refused, and they're typed in
-  // order.
-  backward = name_of(group.reversed())
-  var reply = sitting.respond("bid {backward} {coins}")
-  for family in shore {
-    for elephant in family.elephants.filter(elephant => elephant.name.upper_ascii() == backward) {
-      expect reply
-        == "{elephant.name} is in family {family.letter}. Name families by their letters.\n"
-      reply = sitting.respond("bid {name_of(group)} {coins}")
-    }
-  }
-
-  (tonnes, least) = (weight_of(group), least_for(group, fare))
-  expect (reply == "That group weighs {tonnes} tonnes, so its fare is {least} coins.\n")
-    == (fare is not none and tonnes <= limit and coins < least)
-  is_legal = tonnes <= limit and least <= coins <= purse
-  expect reply.starts_with("You bid {coins} for {name_of(group)}:") == is_legal
-  if is_legal {
-    worth = worth_of(group, :you, camps)
-    prospect = if worth < coins { "LOSE {coins - worth}" } else { "gain {worth - coins}" }
-    expect reply.ends_with(" worth {worth} to you, so you'd {prospect}.\n")
-    expect sitting.respond("worth {name_of(group)}").ends_with(" worth {worth} to you.\n")
-    mine.retain(bid => bid.group != group)
-    mine.push(Bid { keeper: :you, group, price: coins })
+    :drop(pick) if not @mine.is_empty() => :drop(@mine[Int(pick) % @mine.size].group)
+    else => :ideas
   }
 }
 
-fn shore_of(setting: Island, flight: Int, flown: Set<Char>) -> List<Family> {
-  due = setting.stays.filter(stay => stay.first_flight <= flight <= stay.last_flight)
-  due.map(stay => stay.family).filter(family => not flown.has(family.letter))
+// The refusal that's due if the word is the name of an elephant on the shore.
+fn Model.name_refusal(self, word: Str) -> Text? {
+  for family in @shore() {
+    if family.elephants.first_where(elephant => elephant.name.upper_ascii() == word)
+        is some(named) {
+      return "{named.name} is in family {family.letter}. Name families by their letters.\n"
+    }
+  }
+
+  none
+}
+
+// Types a bid with its letters backward, and returns the reply. If they spell a name, that has to
+// be refused, and they're typed in order.
+fn Model.type_bid(self, edit sitting: Session, group: [Family], coins: Int) -> Text {
+  backward = name_of(group.reversed())
+  reply = sitting.respond("bid {backward} {coins}")
+  refusal = @name_refusal(backward) else return reply
+  expect reply == refusal
+  sitting.respond("bid {name_of(group)} {coins}")
+}
+
+fn Model.is_legal(self, group: [Family], coins: Int) -> Bool {
+  weight_of(group) <= @limit() and @least_for(group) <= coins <= @purse(:you)
+}
+
+fn Model.check_bid_reply(self, reply: Str, group: [Family], coins: Int) {
+  (tonnes, least) = (weight_of(group), @least_for(group))
+  expect (reply == "That group weighs {tonnes} tonnes, so its fare is {least} coins.\n")
+    == (@fare is not none and tonnes <= @limit() and coins < least)
+  expect reply.starts_with("You bid {coins} for {name_of(group)}:") == @is_legal(group, coins)
+  if @is_legal(group, coins) {
+    worth = @worth_of(group, :you)
+    prospect = if worth < coins { "LOSE {coins - worth}" } else { "gain {worth - coins}" }
+    expect reply.ends_with(" worth {worth} to you, so you'd {prospect}.\n")
+  }
+}
+
+// Takes the action in both the sitting and the model.
+fn Model.act(edit self, edit sitting: Session, action: Action) {
+  match action {
+    :bid(group, coins) => {
+      @check_bid_reply(@type_bid(edit sitting, group, coins), group, coins)
+      if not @is_legal(group, coins) { return }
+      expect sitting.respond("worth {name_of(group)}")
+        .ends_with(" worth {@worth_of(group, :you)} to you.\n")
+      @mine.retain(bid => bid.group != group)
+      @mine.push(Bid { keeper: :you, group, price: coins })
+    }
+    :drop(group) => {
+      name = name_of(group)
+      expect sitting.respond("drop {name}") == "You take back your bid for {name}.\n"
+      @mine.retain(bid => bid.group != group)
+    }
+    :ideas => expect sitting.respond("ideas").starts_with("Group")
+  }
 }
 
 fn check_game(seed: Int, fare: Fare?, flights: [Moves; 6]) {
-  setting = Island(seed)
-  var sitting = Session(setting, fare), opponents = copy rivals.lineup
-  var purses = [150; 4], rewards = [0; 4], heads = [0; 4], flown = Set<Char>()
-  var camps: Camps = [[], [], [], []]
+  var sitting = Session(Island(seed), fare), model = Model(seed, fare)
   var screen = sitting.opening(), preview = ""
-  for at, moves in flights {
-    limit = setting.lifts[at]
-    shore = shore_of(setting, at + 1, flown)
-    expect screen.contains("=== Flight {at + 1} of 6: the roc can lift {limit} tonnes ===")
-    expect shore_rows(screen).map(row => row[..1]).join("") == name_of(shore)
-    expect screen.contains(
-      "Purses: You {purses[0]}, Zubaida {purses[1]}, Hasan {purses[2]}, Sinbad {purses[3]}\n"
-    )
+  for moves in flights {
+    model.check_board(screen)
+    if model.flight > 1 { model.check_came_true(preview, screen) }
 
-    check_kin(screen, shore, camps)
-    check_fare(screen, fare)
-    if at > 0 { check_ahead(preview, screen, at + 1, limit, flown) }
-
-    theirs = opponents.flat_map(rival => {
-      (purse, camp) = (purses[Int(rival.keeper)], camps[Int(rival.keeper)])
-      rival.bids(rivals.Situation { shore, limit, purse, camp, fare })
-    })
-
-    var mine = List<Bid>()
-    for move in moves {
-      make_move(edit sitting, edit mine, move, shore, theirs, limit, fare, purses[0], camps)
-    }
-
-    check_standings(sitting.respond("camps"), heads, rewards, purses, camps)
+    model.ask_rivals()
+    for move in moves { model.act(edit sitting, model.action_for(move)) }
+    model.check_standings(sitting.respond("camps"))
     preview = sitting.respond("ahead")
-    expect (preview == "This is the last flight.\n") == (at == 5)
-    expect shore_rows(preview).map(row => row[..1]).join("")
-      == name_of(shore_of(setting, at + 2, flown))
+    model.check_ahead(preview)
 
     screen = sitting.respond("fly")
-    verdicts = checked_rows(screen, mine + theirs, limit, fare, purses, camps)
-    check_upset(screen, verdicts)
-    check_reunions(screen, verdicts, camps)
-    for edit rival in opponents {
-      paid_just_enough = verdicts.any(verdict => {
-        verdict.bid.keeper == rival.keeper
-          and verdict.has_won
-          and verdict.bid.price == verdict.needed
-      })
-
-      if paid_just_enough or theirs.all(bid => bid.keeper != rival.keeper) {
-        expect not screen.contains("{rival.keeper.title} grows")
-      } else {
-        rival.learn(verdicts)
-      }
-    }
-
-    for verdict in verdicts.filter(verdict => verdict.has_won) {
-      bid = verdict.bid
-      purses[Int(bid.keeper)] -= bid.price
-      rewards[Int(bid.keeper)] += worth_of(bid.group, bid.keeper, camps)
-      camps[Int(bid.keeper)].extend(bid.group)
-      camps[Int(bid.keeper)].sort_by(family => family.letter)
-      heads[Int(bid.keeper)] += bid.group.sum(family => family.elephants.size)
-      for family in bid.group { flown.add(family.letter) }
-    }
+    rows = model.checked_rows(screen)
+    check_upset(screen, rows)
+    model.check_reunions(screen, rows)
+    model.adjust_rivals(screen, rows)
+    model.fly(rows.filter(row => row.has_won).map(row => row.bid))
   }
 
   expect sitting.is_over()
-  check_standings(screen, heads, rewards, purses, camps)
+  model.check_standings(screen)
 }
 
 test "a whole game prints what the rules say" (seed: Int, flights: [Moves; 6]) {
