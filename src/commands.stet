@@ -18,6 +18,17 @@ pub table Mistake | message: Str {
   bad_bid         | "A bid is some families' letters and a whole number of coins, as in: bid AB 30"
 }
 
+// The commands that are refused if anything follows them.
+table bare_command(verb: Str) -> Command? {
+  "ideas" => :ideas
+  "look"  => :look
+  "ahead" => :ahead
+  "camps" => :camps
+  "fly"   => :fly
+  "quit"  => :quit
+  else    => none
+}
+
 // Returns none for a blank line.
 pub fn parse(line: Str) -> Command? {
   // The name of another command is never read as a group to bid on.
@@ -29,6 +40,11 @@ pub fn parse(line: Str) -> Command? {
   words: List<Text> = unicode.words(line.lower_ascii()).map(word => "{word}")
   verb = try words.first()
   rest = words[1..]
+  if bare_command(verb) is some(command) {
+    if not rest.is_empty() { fail Mistake.unknown }
+    return command
+  }
+
   match verb {
     "bid" => {
       coins = rest.last()?.to_int() else fail Mistake.bad_bid
@@ -37,15 +53,7 @@ pub fn parse(line: Str) -> Command? {
     }
     "drop" => :drop(rest)
     "worth" => :worth(rest)
-    "ideas" | "look" | "ahead" | "camps" | "fly" | "quit" if not rest.is_empty() =>
-      fail Mistake.unknown
-    "ideas" => :ideas
-    "look" => :look
-    "ahead" => :ahead
-    "camps" => :camps
-    "fly" => :fly
     "help" | "?" => :help
-    "quit" => :quit
     else => {
       // "AB 30" is short for "bid AB 30".
       [price] = rest else fail Mistake.unknown
