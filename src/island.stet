@@ -34,7 +34,7 @@ pub fn Island.of(take stays: List<Stay>, take lifts: List<Size>) -> Island {
   Island { stays, lifts }
 }
 
-// A family's letter is the initial of its eldest.
+// A family's letter is the initial of its eldest. They have to stay in alphabetical order.
 const elders: List<Text> = [
   "Amara", "Bisa", "Chipo", "Dalia", "Esi", "Farai", "Gita", "Hawa", "Imani", "Jaya", "Kamala",
   "Lulu", "Mosi", "Nia", "Oni", "Priya", "Qamar", "Rani", "Sefu", "Tembo", "Uma", "Vusi", "Wema",
@@ -105,6 +105,8 @@ spec fn are_given_once(stays: [Stay], elder_names: [Text], calf_names: [Text]) -
   }
 }
 
+// Each party takes the next three elders, and any loner comes last. So a clan's letters follow one
+// another, which `camp_cell` in reports.stet relies on to keep it together.
 fn draw_stays(edit rng: Rng, names: Names) -> List<Stay> {
   claim every name: Text { appearances(result, name) <= 1 }
 

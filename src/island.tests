@@ -42,6 +42,15 @@ test "a clan's families arrive together" (seed: Int) {
   }
 }
 
+// The standings rely on this to show a clan as one word.
+test "a clan's letters follow one another" (seed: Int) {
+  everyone = Island(seed).stays.map(stay => stay.family)
+  for clan in families.clans(everyone) {
+    expect families.letters(everyone.sorted_by(family => family.letter))
+      .contains(families.letters(families.of_clan(everyone, clan)))
+  }
+}
+
 // A name is refused as a group, so one like this would keep a legal bid from being typed in order.
 // Dot comes closest, but D has always left before O and T arrive.
 test "no name is the letters of families that wait together, in alphabetical order" (seed: Int) {

@@ -1,4 +1,5 @@
-// The text that follows a flight, and the end of the game. Every function returns whole lines.
+// The text that follows a flight, and the end of the game. The public functions return whole
+// lines, and some of their helpers only a part of one.
 import unicode
 import ./auction
 import ./families { Family }
@@ -31,6 +32,7 @@ fn lift_off(outcome: Outcome) -> Text {
   "{picture}The roc lifts {heads}, {tonnes}, for {coins(auction.takings(winners))}.\n"
 }
 
+// The last cell of a bid's row, as in "16 was enough".
 fn remark(verdict: Verdict) -> Text {
   bid = verdict.bid
   worth = if bid.keeper == :you { " (worth {verdict.worth()} to you)" } else { "" }
@@ -132,6 +134,8 @@ pub fn moods(before: [Rival], after: [Rival]) -> Text {
 }
 
 // The camp's letters in order, with a space wherever neighbors aren't kin, as in "ABC I".
+// That keeps a clan together only because `draw_stays` in island.stet gives each clan letters that
+// follow one another.
 fn camp_cell(camp: [Family]) -> Text {
   if camp.is_empty() { return "-" }
   ordered = camp.sorted_by(family => family.letter)

@@ -1,4 +1,4 @@
-// The text that the player reads while bidding. Every function returns whole lines.
+// The text that the player reads while bidding, and some helpers for wording that reports share.
 import unicode
 import unicode/wrapping
 import ./auction { Bid }
@@ -37,6 +37,7 @@ pub const help: Str = """
 
   """
 
+// A count with its noun, as in "1 coin" or "5 coins".
 pub fn coins(count: Int) -> Text { count.with_noun("coin", "coins") }
 
 // Joins names as a sentence would: "A, B and C".
@@ -45,6 +46,7 @@ pub fn listed(names: [Text]) -> Text {
   "{names[..names.size - 1].join(", ")} and {names[names.size - 1]}"
 }
 
+// Wraps the text into whole lines that fit a terminal.
 pub fn paragraph(text: Str) -> Text {
   wrapping.at_spaces(text, 78.0, word => F64(word.size)).join("\n") + "\n"
 }
