@@ -78,12 +78,7 @@ proof fn flown_are_gone(stays: [Stay], seen: Game, after: Game, load: [Bid]) {
       .map(stay => stay.family)
       .filter(family => every bid in load { not bid.group.has(family) })
 
-  if stays.size > 0 {
-    spec last = stays[stays.size - 1]
-    flown_are_gone(stays[..stays.size - 1], seen, after, load)
-    prove after.is_waiting(last)
-      == (seen.is_waiting(last) and every bid in load { not bid.group.has(last.family) })
-  }
+  if stays.size > 0 { flown_are_gone(stays[..stays.size - 1], seen, after, load) }
 }
 
 // No family is on the shore twice, so none is twice in a group that's picked from it.

@@ -4,7 +4,4 @@ part of rivals
 proof fn is_taken_once_bid_on(bid: Bid, earlier: [Bid]) {
   require bid.group.size > 0
   claim not is_free(bid.group, earlier + [bid])
-
-  spec first_family = bid.group[0]
-  prove bid.group.has(first_family)
 }
